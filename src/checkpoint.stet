@@ -1,0 +1,285 @@
+// One node's rules for taking a checkpoint together with others.
+//
+// The node that wants one leads the round. It saves its state tentatively, and sends a request to
+// each node that it has heard from since its last checkpoint. A node whose own checkpoint lacks
+// those messages becomes a member: it saves too, and passes the request on. Every answer goes
+// straight to the leader, which commits once all that the members received is shown as sent.
+//
+// Any packet may be lost, repeated or late. Members repeat theirs until they hear the verdict.
+import ./state { Counts, NodeId, State }
+
+// How many retries in a row a leader waits through, without a new answer, before it gives up.
+const patience = 8
+
+// Each leader numbers its own rounds, from 1.
+pub data Round { leader: NodeId, number: Size }
+
+// An answer to a request: what the node's checkpoint will show as sent, if the round commits.
+pub data Offer {
+  sent: Counts,
+  // A member's received counts, for the nodes that it has heard from since its last checkpoint.
+  // This is none if the node stays out of the round, and offers the checkpoint that it has.
+  needs: Counts?,
+}
+
+pub type Refusal =
+  | no_space  // Its disk can't hold another checkpoint.
+  | busy      // It's in another round.
+  | undone    // A crash has undone the messages that it was asked to save.
+
+pub type Verdict = commit | discard
+
+// Offers and refusals go to the leader, and verdicts come from it, so a number names their round.
+pub type Message =
+  | request(round: Round, received: Size)
+  | offer(number: Size, offer: Offer)
+  | refusal(number: Size, reason: Refusal)
+  | verdict(number: Size, verdict: Verdict)
+
+pub type Outcome =
+  | committed
+  | refused(by: NodeId, reason: Refusal)
+  | timed_out(silent: List<NodeId>)
+  | leader_crashed
+
+// What a node tells whoever watches the run. No other node sees these.
+pub type Event = began(Round) | saved(Round) | ended(Round, Outcome)
+
+pub data Output { messages: List<(NodeId, Message)> = [], events: List<Event> = [] }
+
+pub data Tentative { round: Round, state: State }
+
+// What a leader knows of the round that it hasn't decided yet.
+pub data Poll { offers: Map<NodeId, Offer> = Map(), quiet_retries: Size = 0 }
+
+// All of this is on disk, apart from `poll`.
+pub type Checkpoints {
+  pub readonly id: NodeId,
+  pub readonly committed: State = State {},
+  pub readonly tentative: Tentative? = none,
+  // For each leader, the last of its rounds that this node has saved for.
+  joined: Counts = Counts {},
+  // For each node, the last round that this node led and committed with it as a member. Writing
+  // these numbers is what commits a round.
+  approved: Counts = Counts {},
+  poll: Poll? = none,
+}
+
+pub fn Checkpoints.new(id: NodeId) -> Checkpoints { Checkpoints { id } }
+
+// The number of the last round that this node began.
+fn Checkpoints.last_led(self) -> Size { @joined.of(@id) }
+
+fn Checkpoints.is_in(self, round: Round) -> Bool {
+  @tentative is some(held) and held.round == round
+}
+
+fn Checkpoints.is_polling(self, number: Size) -> Bool {
+  @poll is not none and number == @last_led()
+}
+
+fn Checkpoints.has_decided(self, number: Size) -> Bool {
+  number <= @last_led() and not @is_polling(number)
+}
+
+// Begins a round, to save `live`.
+pub fn Checkpoints.begin(edit self, live: State, has_space: Bool) -> Output {
+  require @tentative is none
+
+  round = Round { leader: @id, number: @last_led() + 1 }
+  var out = Output { events: [:began(round)] }
+  if not has_space {
+    @joined.set(@id, round.number)
+    out.events.push(:ended(round, :refused(@id, :no_space)))
+    return out
+  }
+
+  held = @save(round, live)
+  out.events.push(:saved(round))
+  @ask_dependencies(held, edit out)
+  @poll = Poll {}
+  @record_offer(@id, @member_offer(held), edit out)
+  out
+}
+
+// Handles a message from another node. `live` is what this node would save.
+pub fn Checkpoints.handle(
+  edit self,
+  from: NodeId,
+  message: Message,
+  live: State,
+  has_space: Bool,
+) -> Output {
+  var out = Output {}
+  match message {
+    :request(round, received) => return @answer(from, round, received, live, has_space)
+    :offer(number, offer) => if @is_polling(number) {
+      @record_offer(from, offer, edit out)
+    } else if offer.needs is not none and @has_decided(number) {
+      out.messages.push((from, @verdict_for(from, number)))
+    }
+    :refusal(number, reason) => if @is_polling(number) { @decide(:refused(from, reason), edit out) }
+    :verdict(number, verdict) => if @is_in(Round { leader: from, number }) { @obey(verdict) }
+  }
+
+  out
+}
+
+// Called at intervals while the node holds a tentative checkpoint.
+pub fn Checkpoints.retry(edit self) -> Output {
+  var out = Output {}
+  held = @tentative else return out
+  if edit @poll is some(poll) {
+    poll.quiet_retries += 1
+    if poll.quiet_retries > patience {
+      @decide(:timed_out(poll.unanswered()), edit out)
+      return out
+    }
+  } else {
+    out.messages.push(@offer_to_leader(held))
+  }
+
+  @ask_dependencies(held, edit out)
+  out
+}
+
+// A leader forgets its open round, which can then never commit. A member keeps its tentative
+// checkpoint, since the leader may have committed it already.
+pub fn Checkpoints.crash(edit self) -> List<Event> {
+  if @poll is none { return [] }
+  @poll = none
+  @tentative = none
+  [:ended(Round { leader: @id, number: @last_led() }, :leader_crashed)]
+}
+
+// Answers a member that has received this many of this node's messages.
+fn Checkpoints.answer(
+  edit self,
+  asker: NodeId,
+  round: Round,
+  received: Size,
+  live: State,
+  has_space: Bool,
+) -> Output {
+  var out = Output {}
+  if round.leader == @id { return out }
+  if @tentative is some(held) and held.round == round {
+    out.messages.push(@offer_to_leader(held))
+  } else if received <= @committed.sent.of(asker) {
+    offer = Offer { sent: @committed.sent, needs: none }
+    out.messages.push((round.leader, :offer(round.number, offer)))
+  } else if round.number <= @joined.of(round.leader) {
+    // That round is over. If a late request could draw a node in again, it might never die out.
+  } else if @tentative is some(held) {
+    // Of two rounds that meet, the one with the lower leader waits, and its asker will ask again.
+    // The other fails, so that they can't wait for each other.
+    if held.round.leader < round.leader { refuse(round, :busy, edit out) }
+  } else if received > live.sent.of(asker) {
+    refuse(round, :undone, edit out)
+  } else if not has_space {
+    refuse(round, :no_space, edit out)
+  } else {
+    held = @save(round, live)
+    out.events.push(:saved(round))
+    out.messages.push(@offer_to_leader(held))
+    @ask_dependencies(held, edit out)
+  }
+
+  out
+}
+
+fn refuse(round: Round, reason: Refusal, edit out: Output) {
+  out.messages.push((round.leader, :refusal(round.number, reason)))
+}
+
+fn Checkpoints.save(edit self, round: Round, live: State) -> Tentative {
+  held = Tentative { round, state: live }
+  @joined.set(round.leader, round.number)
+  @tentative = held
+  held
+}
+
+// The received counts of `state` that are beyond the committed checkpoint's.
+fn Checkpoints.unsaved_receipts(self, state: State) -> Counts {
+  var unsaved = Counts {}
+  for sender, count in state.received.by_node {
+    if count > @committed.received.of(sender) { unsaved.set(sender, count) }
+  }
+
+  unsaved
+}
+
+fn Checkpoints.ask_dependencies(self, held: Tentative, edit out: Output) {
+  for sender, count in @unsaved_receipts(held.state).by_node {
+    if sender != held.round.leader { out.messages.push((sender, :request(held.round, count))) }
+  }
+}
+
+fn Checkpoints.member_offer(self, held: Tentative) -> Offer {
+  Offer { sent: held.state.sent, needs: @unsaved_receipts(held.state) }
+}
+
+fn Checkpoints.offer_to_leader(self, held: Tentative) -> (NodeId, Message) {
+  (held.round.leader, :offer(held.round.number, @member_offer(held)))
+}
+
+fn Checkpoints.record_offer(edit self, from: NodeId, offer: Offer, edit out: Output) {
+  edit poll = @poll else panic("offers are recorded only while a round is open")
+
+  // A node can stay out for one asker and then join for another, and its offers may swap places.
+  if poll.offers.get(from) is some(known) and (known.needs is not none or known == offer) { return }
+  poll.offers[from] = offer
+  poll.quiet_retries = 0
+  if poll.is_complete() { @decide(:committed, edit out) }
+}
+
+fn Poll.shows_sent(self, sender: NodeId, receiver: NodeId, count: Size) -> Bool {
+  @offers.get(sender) is some(offer) and count <= offer.sent.of(receiver)
+}
+
+// Whether the offers show everything that the members have received as sent.
+fn Poll.is_complete(self) -> Bool {
+  every member, offer in @offers {
+    offer.needs is not some(needs)
+      or every sender, count in needs.by_node { @shows_sent(sender, member, count) }
+  }
+}
+
+// The nodes that the round is still waiting for.
+fn Poll.unanswered(self) -> List<NodeId> {
+  var nodes = Set<NodeId>()
+  for member, offer in @offers {
+    needs = offer.needs else continue
+    for sender, count in needs.by_node {
+      if not @shows_sent(sender, member, count) { nodes.add(sender) }
+    }
+  }
+
+  nodes.keys()
+}
+
+// Ends the open round, and tells its members.
+fn Checkpoints.decide(edit self, outcome: Outcome, edit out: Output) {
+  poll = @poll.take() else panic("only an open round is decided")
+  number = @last_led()
+  verdict: Verdict = if outcome is :committed { :commit } else { :discard }
+  for member, offer in poll.offers {
+    if offer.needs is none or member == @id { continue }
+    if verdict is :commit { @approved.set(member, number) }
+    out.messages.push((member, :verdict(number, verdict)))
+  }
+
+  @obey(verdict)
+  out.events.push(:ended(Round { leader: @id, number }, outcome))
+}
+
+// A member joins no other round until it has heard this one's verdict, so a leader only has to
+// remember the last round that it committed for each.
+fn Checkpoints.verdict_for(self, member: NodeId, number: Size) -> Message {
+  :verdict(number, if @approved.of(member) == number { :commit } else { :discard })
+}
+
+fn Checkpoints.obey(edit self, verdict: Verdict) {
+  held = @tentative.take() else panic("a verdict is about a tentative checkpoint")
+  if verdict is :commit { @committed = held.state }
+}

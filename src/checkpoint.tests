@@ -1,0 +1,115 @@
+// Nodes with fixed states, whose messages are delivered by hand.
+data Group {
+  nodes: List<Checkpoints>,
+  states: List<State>,
+  queue: Deque<(NodeId, NodeId, Message)> = Deque(),
+  outcomes: List<Outcome> = [],
+  full: NodeId? = none,
+}
+
+// Four nodes, with one message sent and received for each (sender, receiver).
+fn group_after(messages: [(NodeId, NodeId)]) -> Group {
+  var group = Group {
+    nodes: List.filled_by(4, id => Checkpoints(id)),
+    states: List.filled(4, State {}),
+  }
+
+  for (from, to) in messages { group.talk(from, to) }
+  group
+}
+
+fn Group.talk(edit self, from: NodeId, to: NodeId) {
+  @states[from].sent.set(to, @states[from].sent.of(to) + 1)
+  @states[to].received.set(from, @states[to].received.of(from) + 1)
+}
+
+fn Group.post(edit self, from: NodeId, out: Output) {
+  for (to, message) in out.messages { @queue.push_back((from, to, message)) }
+  for event in out.events {
+    if event is :ended(_, outcome) { @outcomes.push(outcome) }
+  }
+}
+
+fn Group.begin(edit self, id: NodeId) { @post(id, @nodes[id].begin(@states[id], @full != id)) }
+
+fn Group.retry(edit self, id: NodeId) { @post(id, @nodes[id].retry()) }
+
+fn Group.deliver_one(edit self) {
+  (from, to, message) = @queue.pop_front() else panic("a message is waiting")
+  @post(to, @nodes[to].handle(from, message, @states[to], @full != to))
+}
+
+fn Group.deliver_all(edit self) {
+  while not @queue.is_empty() { @deliver_one() }
+}
+
+// The nodes that have committed something.
+fn Group.saved(self) -> List<NodeId> {
+  @nodes.filter(node => node.committed != State {}).map(node => node.id)
+}
+
+fn Group.is_idle(self) -> Bool { @nodes.all(node => node.tentative is none) }
+
+test "a request spreads to senders, through a cycle, and not to receivers" {
+  var group = group_after([(1, 0), (2, 1), (0, 2), (0, 3)])
+  group.begin(0)
+  group.deliver_all()
+  expect group.outcomes == [:committed] and group.saved() == [0, 1, 2] and group.is_idle()
+}
+
+test "a sender whose checkpoint has the message stays out" {
+  var group = group_after([(1, 0)])
+  group.begin(1)
+  earlier = group.nodes[1].committed
+  group.talk(1, 2)
+  group.talk(3, 1)
+  group.begin(0)
+  group.deliver_all()
+  expect group.outcomes == [:committed, :committed] and group.saved() == [0, 1]
+  expect group.nodes[1].committed == earlier
+}
+
+test "one refusal makes every member discard" {
+  var group = group_after([(1, 0), (2, 1)])
+  group.full = each(0, 1, 2)
+  group.begin(0)
+  group.deliver_all()
+  expect group.outcomes is [:refused(by, :no_space)] and group.full == by
+  expect group.saved().is_empty() and group.is_idle()
+}
+
+test "a leader gives up on a silent node, which a late request draws in only once" {
+  var group = group_after([(1, 0)])
+  group.begin(0)
+  for _ in 0..=patience { group.retry(0) }
+  expect group.outcomes == [:timed_out([1])]
+  late = group.queue[0]
+  group.deliver_all()
+  expect group.saved().is_empty() and group.is_idle()
+  group.queue.push_back(late)
+  group.deliver_one()
+  expect group.is_idle()
+}
+
+test "a member that missed the verdict gets it after the leader has crashed" {
+  is_decided = each(false, true)
+  var group = group_after([(1, 0)])
+  group.begin(0)
+  group.deliver_one()
+  if is_decided { group.deliver_one() }
+  group.queue.clear()
+  _ = group.nodes[0].crash()
+  group.retry(1)
+  group.deliver_all()
+  expect group.is_idle() and group.saved() == if is_decided { [0, 1] } else { [] }
+}
+
+test "of two rounds that need each other's leader, the lower leader's commits" {
+  var group = group_after([(1, 0), (0, 1)])
+  group.begin(1)
+  group.begin(0)
+  group.deliver_all()
+  group.retry(0)
+  group.deliver_all()
+  expect group.outcomes == [:refused(0, :busy), :committed] and group.saved() == [0, 1]
+}
