@@ -19,6 +19,8 @@ pub type Link {
   inbox: Map<Size, Payload> = Map(),  // Messages that came early, or while the node was paused.
 }
 
+pub fn Link.new() -> Link { Link {} }
+
 fn Link.sent(self) -> Size { @log_start + @log.size }
 
 pub fn Link.is_waiting(self) -> Bool { @acknowledged < @sent() }

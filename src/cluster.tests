@@ -1,0 +1,166 @@
+// Drives a cluster in a hostile order, and judges it by the rules in NOTES.md. The judge keeps each
+// node's whole history, with a different payload for every send, and never reads a message count.
+import random
+import ./checkpoint { Round }
+
+type Step = sent(to: NodeId, payload: Int) | heard(from: NodeId, payload: Int)
+
+// A node's history, and how much of it each of its checkpoints holds.
+data History { steps: List<Step> = [], committed: Size = 0 }
+
+fn sent_to(steps: [Step], receiver: NodeId) -> List<Int> {
+  steps.filter_map(step => if step is :sent(to, payload) and to == receiver {
+    payload
+  } else {
+    none
+  })
+}
+
+fn heard_from(steps: [Step], sender: NodeId) -> List<Int> {
+  steps.filter_map(step => {
+    if step is :heard(from, payload) and from == sender { payload } else { none }
+  })
+}
+
+data Trial {
+  cluster: Cluster,
+  histories: List<History>,
+  // For each round, its members and the size of the history that each saved.
+  rounds: Map<Round, Map<NodeId, Size>> = Map(),
+  commits: List<Round> = [],
+  next_payload: Int = 0,
+}
+
+fn Trial.new(size: Size) -> Trial {
+  Trial { cluster: Cluster(size), histories: List.filled(size, History {}) }
+}
+
+fn Trial.size(self) -> Size { @histories.size }
+
+fn Trial.saved_steps(self, id: NodeId) -> [Step] {
+  @histories[id].steps[..@histories[id].committed]
+}
+
+// Whether `receiver` has heard a message that isn't in the committed checkpoint of `sender`.
+fn Trial.depends_on(self, receiver: NodeId, sender: NodeId) -> Bool {
+  saved = sent_to(@saved_steps(sender), receiver)
+  heard_from(@histories[receiver].steps, sender).any(payload => not saved.has(payload))
+}
+
+fn Trial.apply(edit self, id: NodeId, input: Input) { @observe(@cluster.apply(id, input)) }
+
+fn Trial.send(edit self, from: NodeId, to: NodeId) {
+  @next_payload += 1
+  @histories[from].steps.push(:sent(to, @next_payload))
+  @apply(from, :send(to, @next_payload))
+}
+
+fn Trial.observe(edit self, reaction: Reaction) {
+  id = reaction.node
+  for event in reaction.events {
+    match event {
+      :received(from, payload) => @histories[id].steps.push(:heard(from, payload))
+      :checkpoint(:began(round)) => @rounds[round] = Map()
+      :checkpoint(:saved(round)) => {
+        expect not @rounds[round].has(id)
+        @rounds[round][id] = @histories[id].steps.size
+      }
+      :checkpoint(:ended(round, :committed)) => @commit(round)
+      :checkpoint(:ended(_, _)) => {}
+    }
+  }
+
+  // Rule 4: outside a round, a node holds the checkpoint of the last round that committed with it.
+  checkpoints = @cluster.nodes[id].checkpoints
+  expect checkpoints.tentative is not none
+    or checkpoints.committed.steps == @histories[id].committed
+}
+
+fn Trial.commit(edit self, round: Round) {
+  // Rule 2: the members are just the nodes that the leader depends on, directly or not.
+  needed = @reachable(round.leader, (member, other) => @depends_on(member, other))
+  expect Set.of(@rounds[round].keys()) == needed
+  for member, size in @rounds[round] { @histories[member].committed = size }
+  @commits.push(round)
+
+  // Rule 1.
+  for sender in 0..@size() {
+    for receiver in 0..@size() {
+      sent = sent_to(@saved_steps(sender), receiver)
+      expect heard_from(@saved_steps(receiver), sender).all(payload => sent.has(payload))
+    }
+  }
+}
+
+fn Trial.reachable(self, start: NodeId, leads_to: fn(NodeId, NodeId) -> Bool) -> Set<NodeId> {
+  var found = Set.of([start])
+  for _ in 0..@size() {
+    for other in 0..@size() {
+      if found.any(member => leads_to(member, other)) { found.add(other) }
+    }
+  }
+
+  found
+}
+
+// Delivers any packet, and sometimes leaves a copy of it behind.
+fn Trial.deliver_any(edit self, edit rng: random.Rng) {
+  ticket = rng.choice(@cluster.packets.keys()) else return
+  @observe(@cluster.deliver(ticket))
+  if rng.below(8) > 0 { @cluster.drop_packet(ticket) }
+}
+
+fn Trial.take_random_step(edit self, edit rng: random.Rng) {
+  id = rng.below(@size())
+  is_running = @cluster.nodes[id].is_running()
+  match rng.below(100) {
+    0..=11 if is_running => @send(id, (id + 1 + rng.below(@size() - 1)) % @size())
+    12..=14 if is_running => @apply(id, :begin_checkpoint)
+    15..=21 => @apply(id, :retry_timer)
+    22 => @apply(id, :disk(rng.below(3) > 0))
+    23..=26 => if rng.choice(@cluster.packets.keys()) is some(lost) { @cluster.drop_packet(lost) }
+    else => @deliver_any(edit rng)
+  }
+}
+
+// Stops making trouble, and lets the nodes finish what they've begun.
+fn Trial.settle(edit self, edit rng: random.Rng) {
+  for id in 0..@size() { @apply(id, :disk(true)) }
+  for _ in 0..30 {
+    while not @cluster.packets.is_empty() { @deliver_any(edit rng) }
+    if not @cluster.nodes.any(node => node.is_waiting()) { break }
+    for id in 0..@size() { @apply(id, :retry_timer) }
+  }
+
+  // Rule 6.
+  expect @cluster.nodes.all(node => node.is_running())
+
+  // Rule 5.
+  for sender in 0..@size() {
+    for receiver in 0..@size() {
+      expect heard_from(@histories[receiver].steps, sender)
+        == sent_to(@histories[sender].steps, receiver)
+    }
+  }
+}
+
+type TrialSize = Int where 2 <= it <= 6
+
+fn run_trial(size: TrialSize, seed: Int) {
+  var trial = Trial(size), rng = random.new(seed)
+  for _ in 0..600 { trial.take_random_step(edit rng) }
+  trial.settle(edit rng)
+
+  // With nothing in its way, a round commits.
+  commits = trial.commits.size
+  trial.apply(rng.below(size), :begin_checkpoint)
+  trial.settle(edit rng)
+  expect trial.commits.size == commits + 1
+}
+
+test "the rules hold in whatever order things happen" (size: TrialSize, seed: Int) {
+  run_trial(size, seed)
+}
+
+// A quick run may generate only a few inputs, so these are always tried.
+test "the rules hold for a fixed range of seeds" { run_trial(each(2..=6), each(0..40)) }
