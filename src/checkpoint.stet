@@ -45,7 +45,11 @@ pub type Outcome =
 // What a node tells whoever watches the run. No other node sees these.
 pub type Event = began(Round) | saved(Round) | ended(Round, Outcome)
 
-pub data Output { messages: List<(NodeId, Message)> = [], events: List<Event> = [] }
+pub data Output {
+  messages: List<(NodeId, Message)> = [],
+  events: List<Event> = [],
+  has_committed: Bool = false,  // Whether this node's committed checkpoint was replaced.
+}
 
 pub data Tentative { round: Round, state: State }
 
@@ -119,7 +123,9 @@ pub fn Checkpoints.handle(
       out.messages.push((from, @verdict_for(from, number)))
     }
     :refusal(number, reason) => if @is_polling(number) { @decide(:refused(from, reason), edit out) }
-    :verdict(number, verdict) => if @is_in(Round { leader: from, number }) { @obey(verdict) }
+    :verdict(number, verdict) => if @is_in(Round { leader: from, number }) {
+      @obey(verdict, edit out)
+    }
   }
 
   out
@@ -269,7 +275,7 @@ fn Checkpoints.decide(edit self, outcome: Outcome, edit out: Output) {
     out.messages.push((member, :verdict(number, verdict)))
   }
 
-  @obey(verdict)
+  @obey(verdict, edit out)
   out.events.push(:ended(Round { leader: @id, number }, outcome))
 }
 
@@ -279,7 +285,9 @@ fn Checkpoints.verdict_for(self, member: NodeId, number: Size) -> Message {
   :verdict(number, if @approved.of(member) == number { :commit } else { :discard })
 }
 
-fn Checkpoints.obey(edit self, verdict: Verdict) {
+fn Checkpoints.obey(edit self, verdict: Verdict, edit out: Output) {
   held = @tentative.take() else panic("a verdict is about a tentative checkpoint")
-  if verdict is :commit { @committed = held.state }
+  if verdict is :discard { return }
+  @committed = held.state
+  out.has_committed = true
 }

@@ -29,6 +29,8 @@ data Trial {
   rounds: Map<Round, Map<NodeId, Size>> = Map(),
   commits: List<Round> = [],
   next_payload: Int = 0,
+  crashed: Set<NodeId> = Set(),  // The nodes that have crashed, and not rolled back yet.
+  rollbacks: List<NodeId> = [],
 }
 
 fn Trial.new(size: Size) -> Trial {
@@ -67,6 +69,8 @@ fn Trial.observe(edit self, reaction: Reaction) {
       }
       :checkpoint(:ended(round, :committed)) => @commit(round)
       :checkpoint(:ended(_, _)) => {}
+      :crashed(_) => @crashed.add(id)
+      :rolled_back(_, state) => @roll_back(id, state.steps)
     }
   }
 
@@ -92,6 +96,24 @@ fn Trial.commit(edit self, round: Round) {
   }
 }
 
+fn Trial.has_heard_undone(self, receiver: NodeId) -> Bool {
+  @histories[receiver].steps.any(step => {
+    step is :heard(sender, payload) and not @histories[sender].steps.has(:sent(receiver, payload))
+  })
+}
+
+fn Trial.roll_back(edit self, id: NodeId, steps: Size) {
+  // Rule 3.
+  expect @crashed.has(id) or @has_heard_undone(id)
+
+  // Rule 4.
+  expect steps == @histories[id].committed
+
+  _ = @crashed.swap_remove(id)
+  @histories[id].steps.truncate(steps)
+  @rollbacks.push(id)
+}
+
 fn Trial.reachable(self, start: NodeId, leads_to: fn(NodeId, NodeId) -> Bool) -> Set<NodeId> {
   var found = Set.of([start])
   for _ in 0..@size() {
@@ -110,7 +132,7 @@ fn Trial.deliver_any(edit self, edit rng: random.Rng) {
   if rng.below(8) > 0 { @cluster.drop_packet(ticket) }
 }
 
-fn Trial.take_random_step(edit self, edit rng: random.Rng) {
+fn Trial.take_random_step(edit self, crash_percent: Int, edit rng: random.Rng) {
   id = rng.below(@size())
   is_running = @cluster.nodes[id].is_running()
   match rng.below(100) {
@@ -119,13 +141,19 @@ fn Trial.take_random_step(edit self, edit rng: random.Rng) {
     15..=21 => @apply(id, :retry_timer)
     22 => @apply(id, :disk(rng.below(3) > 0))
     23..=26 => if rng.choice(@cluster.packets.keys()) is some(lost) { @cluster.drop_packet(lost) }
+    27..=34 => @apply(id, :restart)
+    35..=44 if rng.below(10) < crash_percent => @apply(id, :crash)
     else => @deliver_any(edit rng)
   }
 }
 
 // Stops making trouble, and lets the nodes finish what they've begun.
 fn Trial.settle(edit self, edit rng: random.Rng) {
-  for id in 0..@size() { @apply(id, :disk(true)) }
+  for id in 0..@size() {
+    @apply(id, :disk(true))
+    @apply(id, :restart)
+  }
+
   for _ in 0..30 {
     while not @cluster.packets.is_empty() { @deliver_any(edit rng) }
     if not @cluster.nodes.any(node => node.is_waiting()) { break }
@@ -146,9 +174,11 @@ fn Trial.settle(edit self, edit rng: random.Rng) {
 
 type TrialSize = Int where 2 <= it <= 6
 
-fn run_trial(size: TrialSize, seed: Int) {
+type CrashPercent = Int where 0 <= it <= 3
+
+fn run_trial(size: TrialSize, crash_percent: CrashPercent, seed: Int) {
   var trial = Trial(size), rng = random.new(seed)
-  for _ in 0..600 { trial.take_random_step(edit rng) }
+  for _ in 0..600 { trial.take_random_step(crash_percent, edit rng) }
   trial.settle(edit rng)
 
   // With nothing in its way, a round commits.
@@ -158,9 +188,35 @@ fn run_trial(size: TrialSize, seed: Int) {
   expect trial.commits.size == commits + 1
 }
 
-test "the rules hold in whatever order things happen" (size: TrialSize, seed: Int) {
-  run_trial(size, seed)
+test "the rules hold in whatever order things happen" (
+  size: TrialSize,
+  crash_percent: CrashPercent,
+  seed: Int,
+) {
+  run_trial(size, crash_percent, seed)
 }
 
 // A quick run may generate only a few inputs, so these are always tried.
-test "the rules hold for a fixed range of seeds" { run_trial(each(2..=6), each(0..40)) }
+test "the rules hold for a fixed range of seeds" {
+  run_trial(each(2..=6), each(0..=3), each(0..40))
+}
+
+test "one crash rolls back the nodes that depend on it, each once" (size: TrialSize, seed: Int) {
+  var trial = Trial(size), rng = random.new(seed)
+  for _ in 0..100 { trial.take_random_step(0, edit rng) }
+  trial.settle(edit rng)
+  victim = rng.below(size)
+  affected = trial.reachable(victim, (member, other) => trial.depends_on(other, member))
+  trial.apply(victim, :crash)
+  trial.settle(edit rng)
+  expect trial.rollbacks.sorted() == affected.keys().sorted()
+}
+
+test "a crash rolls no node back twice while the others keep talking" (size: TrialSize, seed: Int) {
+  var trial = Trial(size), rng = random.new(seed)
+  for _ in 0..100 { trial.take_random_step(0, edit rng) }
+  trial.apply(rng.below(size), :crash)
+  for _ in 0..600 { trial.take_random_step(0, edit rng) }
+  trial.settle(edit rng)
+  expect Set.of(trial.rollbacks).size == trial.rollbacks.size
+}

@@ -2,9 +2,10 @@
 // and answers with packets to send. It has no clock, and no view of the others.
 import ./checkpoint { Checkpoints }
 import ./link { Link, Payload }
+import ./rollback { Crash, Notice, Parent, Recovery }
 import ./state { NodeId, State }
 
-pub type Body = link(link.Message) | checkpoint(checkpoint.Message)
+pub type Body = link(link.Message) | checkpoint(checkpoint.Message) | rollback(rollback.Message)
 
 pub data Packet { from: NodeId, to: NodeId, body: Body }
 
@@ -16,27 +17,45 @@ pub type Input =
   | begin_checkpoint
   | retry_timer
   | disk(has_space: Bool)
+  | crash
+  | restart
 
 // What a node tells whoever watches the run. No other node sees these.
-pub type Event = received(from: NodeId, payload: Payload) | checkpoint(checkpoint.Event)
+pub type Event =
+  | received(from: NodeId, payload: Payload)
+  | checkpoint(checkpoint.Event)
+  | crashed(Crash)
+  | rolled_back(cause: Crash, to: State)
 
 pub data Output { packets: List<Packet> = [], events: List<Event> = [] }
 
+type Mode =
+  | normal
+  | down
+  | restarted  // It can't tell which checkpoint to restore until it hears its round's verdict.
+  | recovering(Recovery)
+
 pub type Node {
+  // These survive a crash, apart from what Checkpoints and Link say that they lose.
   pub readonly checkpoints: Checkpoints,
-  pub readonly live: State = State {},
   links: Map<NodeId, Link> = Map(),
+  contacts: Set<NodeId> = Set(),  // The nodes that it has talked to since its committed checkpoint.
+  crashes: Size = 0,
   has_space: Bool = true,
+  // These are lost.
+  pub readonly live: State = State {},
+  mode: Mode = :normal,
+  held_notices: Map<NodeId, Notice> = Map(),  // To act on after the verdict.
 }
 
 pub fn Node.new(id: NodeId) -> Node { Node { checkpoints: Checkpoints(id) } }
 
 // A node pauses while it's in a round, so that its tentative checkpoint stays its current state.
-pub fn Node.is_running(self) -> Bool { @checkpoints.tentative is none }
+pub fn Node.is_running(self) -> Bool { @mode is :normal and @checkpoints.tentative is none }
 
 // Whether the node is waiting for an answer, and so needs its retry timer.
 pub fn Node.is_waiting(self) -> Bool {
-  not @is_running() or @links.any((_, link) => link.is_waiting())
+  @mode is not :down and (not @is_running() or @links.any((_, link) => link.is_waiting()))
 }
 
 pub fn Node.apply(edit self, input: Input) -> Output {
@@ -48,25 +67,49 @@ pub fn Node.apply(edit self, input: Input) -> Output {
     :work(units) => @count_action(units)
     :send(to, payload) => @send(to, payload, edit out)
     :begin_checkpoint => @post_checkpoint(@checkpoints.begin(@live, @has_space), edit out)
-    :retry_timer => @retry(edit out)
+    :retry_timer => if @mode is not :down { @retry(edit out) }
     :disk(has_space) => @has_space = has_space
+    :crash => if @mode is not :down { @crash(edit out) }
+    :restart => if @mode is :down { @mode = :restarted }
   }
 
-  if not was_running { @receive_all(edit out) }
+  if not was_running { @catch_up(edit out) }
   out
 }
 
 pub fn Node.handle(edit self, from: NodeId, body: Body) -> Output {
-  was_running = @is_running()
   var out = Output {}
+  if @mode is :down { return out }
+  was_running = @is_running()
   match body {
-    :link(message) => @handle_link(from, message, edit out)
+    :link(message) => if @mode is not :restarted { @handle_link(from, message, edit out) }
     :checkpoint(message) =>
       @post_checkpoint(@checkpoints.handle(from, message, @live, @has_space), edit out)
+    :rollback(:notice(notice)) => @handle_notice(from, notice, edit out)
+    :rollback(:reply(generation, is_paused)) => @handle_reply(from, generation, is_paused, edit out)
+    :rollback(:resume(generation)) => if edit @mode is :recovering(recovery) {
+      recovery.record_resume(from, generation)
+    }
   }
 
-  if not was_running { @receive_all(edit out) }
+  if not was_running { @catch_up(edit out) }
   out
+}
+
+// Does whatever had to wait during a pause, as far as it can now. Notices come before messages, so
+// that the node doesn't act on a message that it knows is undone.
+fn Node.catch_up(edit self, edit out: Output) {
+  if @mode is :down or @checkpoints.tentative is not none { return }
+  if @mode is :restarted { @roll_back(@last_crash(), none, edit out) }
+  for from, notice in replace(edit @held_notices, Map()) { @handle_notice(from, notice, edit out) }
+  if @mode is :recovering(recovery) {
+    if not recovery.is_over() { return }
+    @post_rollback(recovery.resumes(), edit out)
+    @contacts.clear()
+    @mode = :normal
+  }
+
+  for peer in @links.keys() { @receive_from(peer, edit out) }
 }
 
 fn Node.link(edit self, peer: NodeId) -> edit Link { @links.get_or_insert(peer, Link()) }
@@ -78,6 +121,7 @@ fn Node.count_action(edit self, steps: u32) {
 
 fn Node.send(edit self, to: NodeId, payload: Payload, edit out: Output) {
   @count_action(1)
+  @contacts.add(to)
   @live.sent.set(to, @live.sent.of(to) + 1)
   @post_link(to, @link(to).send(payload), edit out)
 }
@@ -85,6 +129,7 @@ fn Node.send(edit self, to: NodeId, payload: Payload, edit out: Output) {
 fn Node.retry(edit self, edit out: Output) {
   for peer in @links.keys() { @post_link(peer, @link(peer).retry(), edit out) }
   @post_checkpoint(@checkpoints.retry(), edit out)
+  if @mode is :recovering(recovery) { @post_rollback(recovery.pending_messages(), edit out) }
 }
 
 // How many of a peer's messages are in the committed checkpoint.
@@ -97,12 +142,6 @@ fn Node.handle_link(edit self, from: NodeId, message: link.Message, edit out: Ou
   @receive_from(from, edit out)
 }
 
-// Receives the messages that arrived during a pause, if that's over.
-fn Node.receive_all(edit self, edit out: Output) {
-  if not @is_running() { return }
-  for peer in @links.keys() { @receive_from(peer, edit out) }
-}
-
 fn Node.receive_from(edit self, peer: NodeId, edit out: Output) {
   if not @is_running() { return }
   before = @live.received.of(peer)
@@ -113,10 +152,82 @@ fn Node.receive_from(edit self, peer: NodeId, edit out: Output) {
   }
 
   if received == before { return }
+  @contacts.add(peer)
   @live.received.set(peer, received)
   @live.steps += received - before
   saved = @saved_from(peer)
   @post_link(peer, [@link(peer).ack(received, saved)], edit out)
+}
+
+fn Node.last_crash(self) -> Crash { Crash { node: @checkpoints.id, number: @crashes } }
+
+fn Node.crash(edit self, edit out: Output) {
+  @crashes += 1
+  out.events.push(:crashed(@last_crash()))
+  for event in @checkpoints.crash() { out.events.push(:checkpoint(event)) }
+  for _, edit link in @links { link.crash() }
+  @live = @checkpoints.committed
+  @held_notices.clear()
+  @mode = :down
+}
+
+// Goes back to the committed checkpoint, and tells every node that this may affect.
+fn Node.roll_back(edit self, cause: Crash, parent: Parent?, edit out: Output) {
+  @live = @checkpoints.committed
+  out.events.push(:rolled_back(cause, @live))
+  var notices = Map<NodeId, Notice>()
+  for peer in @contacts.keys() {
+    sent = @live.sent.of(peer)
+    received = @live.received.of(peer)
+    edit link = @link(peer)
+    link.roll_back(sent)
+    notices[peer] = Notice { cause, generation: link.generation, sent, received }
+  }
+
+  recovery = Recovery(parent, notices)
+  @post_rollback(recovery.pending_messages(), edit out)
+  @mode = :recovering(recovery)
+}
+
+fn Node.handle_notice(edit self, from: NodeId, notice: Notice, edit out: Output) {
+  if notice.generation > @link(from).peer_generation {
+    has_heard_undone = @live.received.of(from) > notice.sent
+    if @checkpoints.tentative is not none and (has_heard_undone or @mode is :restarted) {
+      @hold_notice(from, notice)
+      return
+    }
+
+    if has_heard_undone {
+      @roll_back(notice.cause, Parent { node: from, generation: notice.generation }, edit out)
+    }
+
+    @post_link(from, @link(from).follow_peer(notice.generation, notice.received), edit out)
+  }
+
+  // The reply to the notice that made this node roll back is the Recovery's to send.
+  if @mode is :recovering(recovery) and recovery.was_caused_by(from, notice.generation) { return }
+  @post_rollback([(from, :reply(notice.generation, false))], edit out)
+}
+
+fn Node.hold_notice(edit self, from: NodeId, notice: Notice) {
+  if @held_notices.get(from) is some(held) and held.generation > notice.generation { return }
+  @held_notices[from] = notice
+}
+
+fn Node.handle_reply(edit self, from: NodeId, generation: Size, is_paused: Bool, edit out: Output) {
+  if edit @mode is :recovering(recovery) and recovery.has_sent(from, generation) {
+    messages = recovery.record_reply(from, is_paused)
+    @post_rollback(messages, edit out)
+  } else if is_paused {
+    // That recovery has ended, or a crash has wiped it out, and the other node doesn't know.
+    @post_rollback([(from, :resume(generation))], edit out)
+  }
+}
+
+fn Node.post_rollback(self, messages: [(NodeId, rollback.Message)], edit out: Output) {
+  for (to, message) in messages {
+    out.packets.push(Packet { from: @checkpoints.id, to, body: :rollback(message) })
+  }
 }
 
 fn Node.post_link(self, to: NodeId, messages: [link.Message], edit out: Output) {
@@ -125,7 +236,8 @@ fn Node.post_link(self, to: NodeId, messages: [link.Message], edit out: Output) 
   }
 }
 
-fn Node.post_checkpoint(self, output: checkpoint.Output, edit out: Output) {
+fn Node.post_checkpoint(edit self, output: checkpoint.Output, edit out: Output) {
+  if output.has_committed { @contacts.clear() }
   for (to, message) in output.messages {
     out.packets.push(Packet { from: @checkpoints.id, to, body: :checkpoint(message) })
   }
