@@ -1,0 +1,50 @@
+test "every command is read, and lines are put in order of time" {
+  text = """
+    # A comment
+    nodes driver bank
+
+    9 bank checkpoint  # and another
+    2 driver send bank pay bill#7
+    2 driver work 4294967295
+    0 bank crash 0
+    5 bank disk-full 3
+    """
+
+  expect parse(text) == Script {
+    names: ["driver", "bank"],
+    lines: [
+      Line { tick: 0, node: 1, command: :crash(0) },
+      Line { tick: 2, node: 0, command: :act(:send(1, "pay bill#7")) },
+      Line { tick: 2, node: 0, command: :act(:work(4294967295)) },
+      Line { tick: 5, node: 1, command: :disk_full(3) },
+      Line { tick: 9, node: 1, command: :checkpoint },
+    ],
+  }
+}
+
+test "a file from Windows reads the same" {
+  expect parse("\u{feff}nodes a\r\n1 a work 2\r\n") == parse("nodes a\n1 a work 2")
+}
+
+fn error_in(input: [u8]) -> Text {
+  _ = parse(input) catch e { return e.message() }
+  "none"
+}
+
+test error_in {
+  ""                              => "line 1: a script begins with `nodes` and their names"
+  "nodes"                         => "line 1: a script begins with `nodes` and their names"
+  "\n1 a work 2"                  => "line 2: a script begins with `nodes` and their names"
+  "nodes a b a"                   => "line 1: `a` is named twice"
+  "nodes a\n1 b work 2"           => "line 2: `b` isn't on the `nodes` line"
+  "nodes a\n1 a send b hi"        => "line 2: `b` isn't on the `nodes` line"
+  "nodes a\n1 a send a hi"        => "line 2: a node can't send to itself"
+  "nodes a\n-1 a work 2"          => "line 2: `-1` isn't a whole number from 0 to 4294967295"
+  "nodes a\n1 a crash 4294967296" => "line 2: `4294967296` isn't a whole number from 0 to 4294967295"
+  [0xff]                          => "line 1: this isn't UTF-8"
+}
+
+test "a line with missing or extra words is refused" {
+  line = each("1", "1 a", "1 a nap", "1 a work", "1 a work 1 2", "1 a send b", "1 a checkpoint now")
+  expect parse("nodes a b\n{line}") fails Error { line_number: 2, problem: :bad_command }
+}
