@@ -1,0 +1,171 @@
+// Plays a script on a cluster, with a simulated clock and network. It goes on until every line has
+// been done, and no node is waiting for anything. The same seed always gives the same run.
+import random
+import ./cluster { Cluster, Reaction, Ticket }
+import ./node { Input }
+import ./record { Message, Record }
+import ./script { Action, Line, Script }
+import ./state { NodeId }
+
+pub type Delay = u32 where it >= 1
+
+// A network that lost everything would never let a run end.
+pub type Percent = Int where 0 <= it <= 99
+
+pub data Network { seed: Int = 1, max_delay: Delay = 3, loss: Percent = 0, repeats: Percent = 0 }
+
+type Happening =
+  | arrival(ticket: Ticket, will_repeat: Bool)
+  | retry_timer(NodeId)
+  | crash_over(NodeId)
+  | disk_full_over(NodeId)
+
+data Scheduled { tick: Int, order: Int, happening: Happening }
+
+fn is_sooner(a: Scheduled, b: Scheduled) -> Bool { (a.tick, a.order) < (b.tick, b.order) }
+
+// What the script has asked of one node so far.
+data Agenda {
+  actions: List<Action> = [],
+  // For each checkpoint that it has yet to begin, the number of actions that come first.
+  checkpoints: Deque<Size> = Deque(),
+  // Crashes may overlap, and so may the times when the disk is full.
+  crashes_in_force: Int = 0,
+  disk_fulls_in_force: Int = 0,
+  has_timer: Bool = false,
+}
+
+type Simulation {
+  network: Network,
+  rng: random.Rng,
+  cluster: Cluster,
+  agendas: List<Agenda>,
+  record: Record,
+  now: Int = 0,
+  queue: Heap<Scheduled> = Heap(),
+  scheduled_count: Int = 0,
+}
+
+pub fn run(script: Script, network: Network) -> Record {
+  size = script.names.size
+  var simulation = Simulation {
+    network,
+    rng: random.new(network.seed),
+    cluster: Cluster(size),
+    agendas: List.filled(size, Agenda {}),
+    record: Record(size),
+  }
+
+  for line in script.lines {
+    while simulation.queue.peek() is some(next) and next.tick <= line.tick { simulation.advance() }
+    simulation.follow(line)
+  }
+
+  while not simulation.queue.is_empty() { simulation.advance() }
+  simulation.record
+}
+
+fn Simulation.schedule(edit self, after: Int, happening: Happening) {
+  @queue.push(Scheduled { tick: @now + after, order: @scheduled_count, happening }, is_sooner)
+  @scheduled_count += 1
+}
+
+fn Simulation.follow(edit self, line: Line) {
+  @now = line.tick
+  id = line.node
+  match line.command {
+    :act(action) => @agendas[id].actions.push(action)
+    :checkpoint => @agendas[id].checkpoints.push_back(@agendas[id].actions.size)
+    :crash(ticks) => {
+      @agendas[id].crashes_in_force += 1
+      @apply(id, :crash)
+      @schedule(ticks, :crash_over(id))
+    }
+    :disk_full(ticks) => {
+      @agendas[id].disk_fulls_in_force += 1
+      @apply(id, :disk(false))
+      @schedule(ticks, :disk_full_over(id))
+    }
+  }
+
+  @attend_to(id)
+}
+
+// Moves the clock to the next thing that's scheduled, and makes it happen.
+fn Simulation.advance(edit self) {
+  next = @queue.pop(is_sooner) else panic("something is scheduled")
+  @now = next.tick
+  match next.happening {
+    :arrival(ticket, will_repeat) => {
+      reaction = @cluster.deliver(ticket)
+      if will_repeat { @schedule_arrival(ticket, false) } else { @cluster.drop_packet(ticket) }
+      @absorb(reaction)
+      @attend_to(reaction.node)
+    }
+    :retry_timer(id) => {
+      @agendas[id].has_timer = false
+      if not @cluster.nodes[id].is_waiting() { return }
+      @apply(id, :retry_timer)
+      @attend_to(id)
+    }
+    :crash_over(id) => {
+      @agendas[id].crashes_in_force -= 1
+      if @agendas[id].crashes_in_force == 0 { @apply(id, :restart) }
+      @attend_to(id)
+    }
+    :disk_full_over(id) => {
+      @agendas[id].disk_fulls_in_force -= 1
+      if @agendas[id].disk_fulls_in_force == 0 { @apply(id, :disk(true)) }
+    }
+  }
+}
+
+// Has a running node do all that's due, from wherever its state says that it has got to.
+fn Simulation.attend_to(edit self, id: NodeId) {
+  while @cluster.nodes[id].is_running() {
+    done = @cluster.nodes[id].live.actions
+    edit agenda = @agendas[id]
+    if agenda.checkpoints.first() is some(due) and due <= done {
+      _ = agenda.checkpoints.pop_front()
+      @apply(id, :begin_checkpoint)
+    } else if done < agenda.actions.size {
+      @perform(id, agenda.actions[done])
+    } else {
+      break
+    }
+  }
+
+  if not @agendas[id].has_timer {
+    @agendas[id].has_timer = true
+    longest_round_trip = 2 * Int(@network.max_delay)
+    @schedule(longest_round_trip + 1, :retry_timer(id))
+  }
+}
+
+fn Simulation.perform(edit self, id: NodeId, action: Action) {
+  match action {
+    :work(units) => {
+      @record.note_work(id, units)
+      @apply(id, :work(units))
+    }
+    :send(to, label) => @apply(id, :send(to, @record.note_send(Message { from: id, to, label })))
+  }
+}
+
+fn Simulation.apply(edit self, id: NodeId, input: Input) { @absorb(@cluster.apply(id, input)) }
+
+// Records what a node did, and decides the fate of the packets that it sent.
+fn Simulation.absorb(edit self, reaction: Reaction) {
+  for event in reaction.events { @record.note(@now, reaction.node, event) }
+  for ticket in reaction.tickets {
+    if @rng.below(100) < @network.loss {
+      @cluster.drop_packet(ticket)
+    } else {
+      @schedule_arrival(ticket, @rng.below(100) < @network.repeats)
+    }
+  }
+}
+
+fn Simulation.schedule_arrival(edit self, ticket: Ticket, will_repeat: Bool) {
+  @schedule(1 + @rng.below(@network.max_delay), :arrival(ticket, will_repeat))
+}

@@ -1,0 +1,127 @@
+import ./checkpoint { Outcome }
+import ./script { Command }
+
+// Every packet takes one tick. The nodes are a, b, c and d, which are 0 to 3.
+fn play(lines: [Str]) -> Record {
+  run(script.parse("nodes a b c d\n{lines.join("\n")}"), Network { max_delay: 1 })
+}
+
+fn outcomes(record: Record) -> List<Outcome> {
+  record.attempts.values().map(attempt => (attempt.ending else panic("every round ends")).outcome)
+}
+
+fn losses(record: Record) -> List<(NodeId, Int)> {
+  record.rollbacks.values().flat_map(crash => crash.losses.map(loss => (loss.node, loss.steps)))
+}
+
+fn replays(record: Record) -> List<Text> {
+  record.rollbacks.values()
+    .flat_map(crash => crash.replays.map(sent => record.messages[sent].label))
+}
+
+test "a crash undoes its receivers' steps, and its senders replay" {
+  record = play(["0 a send b in", "5 b work 3", "5 b send c out", "5 d work 9", "20 b crash 5"])
+  expect losses(record) == [(1, 5), (2, 1)] and replays(record) == ["in"]
+  expect record.nodes.map(node => node.steps) == [1, 5, 1, 9]
+}
+
+test "a message that was on its way at the checkpoint is replayed from the restored log" {
+  record = play(["0 a send b hi", "0 a checkpoint", "9 a crash 5", "9 b crash 5"])
+  expect losses(record) == [(0, 0), (1, 1)] and replays(record) == ["hi"]
+}
+
+test "a crash after a failed attempt goes back to the checkpoint before it" {
+  record = play([
+    "0 a work 7",
+    "0 a checkpoint",
+    "1 b send a hi",
+    "5 b disk-full 10",
+    "5 a checkpoint",
+    "20 a crash 1",
+  ])
+
+  expect outcomes(record) == [:committed, :refused(1, :no_space)] and losses(record) == [(0, 1)]
+}
+
+test "a member that crashes before the verdict restores the checkpoint that was committed" {
+  record = play(["0 b send a hi", "5 a checkpoint", "6 b crash 50"])
+  expect outcomes(record) == [:committed] and losses(record) == [(1, 0)]
+}
+
+test "a checkpoint can't keep a message whose sending a crash has undone" {
+  quick = play(["0 b send a hi", "5 b crash 1", "5 a checkpoint"])
+  slow = play(["0 b send a hi", "5 b crash 99", "5 a checkpoint"])
+  expect outcomes(quick) == [:refused(1, :undone)] and outcomes(slow) == [:timed_out([1])]
+  expect losses(quick) == [(1, 1), (0, 1)] and losses(slow) == losses(quick)
+}
+
+test "a stranger that's down holds up neither a checkpoint nor a rollback" {
+  record = play(["0 d crash 999", "0 a send b hi", "5 a crash 1", "30 b checkpoint"])
+  expect record.attempts.values()[0].ending is some(end) and end.tick == 32
+}
+
+test "a node stays down until the last of its overlapping crashes is over" {
+  record = play(["0 a crash 50", "1 a crash 5", "2 a checkpoint"])
+  expect record.rollbacks.size == 1 and record.attempts.values()[0].tick == 50
+}
+
+type Member = Int where 0 <= it <= 3
+type Offset = Int where 1 <= it <= 3
+type Pause = u32 where it <= 6
+type Order = send(Offset) | send_burst(Offset) | work(u8) | checkpoint | crash(u8) | disk_full(u8)
+type Orders = List<(Pause, Member, Order)> where it.size <= 60
+type MildPercent = Int where 0 <= it <= 50
+
+// Each message is labeled with its line's number.
+fn script_of(orders: Orders) -> Script {
+  var lines = List<Line>(), tick: u32 = 0
+  for (pause, node, order) in orders {
+    tick += pause
+    for _ in 0..if order is :send_burst(_) { 40 } else { 1 } {
+      command: Command = match order {
+        :send(offset) | :send_burst(offset) => :act(:send((node + offset) % 4, "{lines.size}"))
+        :work(units) => :act(:work(units))
+        :checkpoint => :checkpoint
+        :crash(ticks) => :crash(ticks)
+        :disk_full(ticks) => :disk_full(ticks)
+      }
+
+      lines.push(Line { tick, node, command })
+    }
+  }
+
+  Script { names: ["a", "b", "c", "d"], lines }
+}
+
+test "a run ends as it would have with no crash and no lost packet" (
+  orders: Orders,
+  seed: Int,
+  pause: Pause,
+  loss: MildPercent,
+  repeats: Percent,
+) {
+  planned = script_of(orders)
+  record = run(planned, Network { seed, max_delay: pause + 1, loss, repeats })
+  expect outcomes(record).size == planned.lines.count(line => line.command is :checkpoint)
+
+  var steps = [0; 4], labels = Map<(NodeId, NodeId), List<Text>>()
+  for line in planned.lines {
+    if line.command is :act(:work(units)) { steps[line.node] += units }
+    if line.command is :act(:send(to, label)) {
+      steps[line.node] += 1
+      steps[to] += 1
+      labels.get_or_insert((line.node, to), []).push(label)
+    }
+  }
+
+  var heard = Map<(NodeId, NodeId), List<Text>>()
+  for id, progress in record.nodes {
+    expect progress.steps == steps[id]
+    for payload in progress.receipts {
+      message = record.messages[payload]
+      heard.get_or_insert((message.from, id), []).push(message.label)
+    }
+  }
+
+  expect heard == labels
+}
