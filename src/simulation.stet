@@ -12,7 +12,7 @@ pub type Delay = u32 where it >= 1
 // A network that lost everything would never let a run end.
 pub type Percent = Int where 0 <= it <= 99
 
-pub data Network { seed: Int = 1, max_delay: Delay = 3, loss: Percent = 0, repeats: Percent = 0 }
+pub data Network { seed: Int, max_delay: Delay, loss: Percent, repeats: Percent }
 
 type Happening =
   | arrival(ticket: Ticket, will_repeat: Bool)

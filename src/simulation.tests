@@ -3,7 +3,8 @@ import ./script { Command }
 
 // Every packet takes one tick. The nodes are a, b, c and d, which are 0 to 3.
 fn play(lines: [Str]) -> Record {
-  run(script.parse("nodes a b c d\n{lines.join("\n")}"), Network { max_delay: 1 })
+  network = Network { seed: 1, max_delay: 1, loss: 0, repeats: 0 }
+  run(script.parse("nodes a b c d\n{lines.join("\n")}"), network)
 }
 
 fn outcomes(record: Record) -> List<Outcome> {
