@@ -6,6 +6,7 @@
 // straight to the leader, which commits once all that the members received is shown as sent.
 //
 // Any packet may be lost, repeated or late. Members repeat theirs until they hear the verdict.
+import ./poll { Channel, Offer, Poll }
 import ./state { Counts, NodeId, State }
 
 // How many retries in a row a leader waits through, without a new answer, before it gives up.
@@ -14,14 +15,6 @@ const patience = 8
 // Each leader numbers its own rounds, from 1.
 pub data Round { leader: NodeId, number: Size }
 
-// An answer to a request: what the node's checkpoint will show as sent, if the round commits.
-pub data Offer {
-  sent: Counts,
-  // A member's received counts, for the nodes that it has heard from since its last checkpoint.
-  // This is none if the node stays out of the round, and offers the checkpoint that it has.
-  needs: Counts?,
-}
-
 pub type Refusal =
   | no_space  // Its disk can't hold another checkpoint.
   | busy      // It's in another round.
@@ -29,10 +22,11 @@ pub type Refusal =
 
 pub type Verdict = commit | discard
 
-// Offers and refusals go to the leader, and verdicts come from it, so a number names their round.
+// Answers to a request go to the leader, and verdicts come from it, so a number names their round.
 pub type Message =
   | request(round: Round, received: Size)
   | offer(number: Size, offer: Offer)
+  | already_saved(number: Size, asker: NodeId, sent: Size)
   | refusal(number: Size, reason: Refusal)
   | verdict(number: Size, verdict: Verdict)
 
@@ -53,10 +47,7 @@ pub data Output {
 
 pub data Tentative { round: Round, state: State }
 
-// What a leader knows of the round that it hasn't decided yet.
-pub data Poll { offers: Map<NodeId, Offer> = Map(), quiet_retries: Size = 0 }
-
-// All of this is on disk, apart from `poll`.
+// All of this is on disk, apart from the last two fields.
 pub type Checkpoints {
   pub readonly id: NodeId,
   pub readonly committed: State = State {},
@@ -67,6 +58,7 @@ pub type Checkpoints {
   // these numbers is what commits a round.
   approved: Counts = Counts {},
   poll: Poll? = none,
+  quiet_retries: Size = 0,
 }
 
 pub fn Checkpoints.new(id: NodeId) -> Checkpoints { Checkpoints { id } }
@@ -101,7 +93,7 @@ pub fn Checkpoints.begin(edit self, live: State, has_space: Bool) -> Output {
   held = @save(round, live)
   out.events.push(:saved(round))
   @ask_dependencies(held, edit out)
-  @poll = Poll {}
+  @poll = Poll()
   @record_offer(@id, @member_offer(held), edit out)
   out
 }
@@ -119,8 +111,12 @@ pub fn Checkpoints.handle(
     :request(round, received) => return @answer(from, round, received, live, has_space)
     :offer(number, offer) => if @is_polling(number) {
       @record_offer(from, offer, edit out)
-    } else if offer.needs is not none and @has_decided(number) {
+    } else if @has_decided(number) {
       out.messages.push((from, @verdict_for(from, number)))
+    }
+    :already_saved(number, asker, sent) => if @is_polling(number) {
+      is_news = @open_poll().show(Channel { sender: from, receiver: asker }, sent)
+      if is_news { @note_progress(edit out) }
     }
     :refusal(number, reason) => if @is_polling(number) { @decide(:refused(from, reason), edit out) }
     :verdict(number, verdict) => if @is_in(Round { leader: from, number }) {
@@ -135,9 +131,9 @@ pub fn Checkpoints.handle(
 pub fn Checkpoints.retry(edit self) -> Output {
   var out = Output {}
   held = @tentative else return out
-  if edit @poll is some(poll) {
-    poll.quiet_retries += 1
-    if poll.quiet_retries > patience {
+  if @poll is some(poll) {
+    @quiet_retries += 1
+    if @quiet_retries > patience {
       @decide(:timed_out(poll.unanswered()), edit out)
       return out
     }
@@ -168,12 +164,12 @@ fn Checkpoints.answer(
   has_space: Bool,
 ) -> Output {
   var out = Output {}
-  if round.leader == @id { return out }
-  if @tentative is some(held) and held.round == round {
-    out.messages.push(@offer_to_leader(held))
-  } else if received <= @committed.sent.of(asker) {
-    offer = Offer { sent: @committed.sent, needs: none }
-    out.messages.push((round.leader, :offer(round.number, offer)))
+
+  // A member's offer answers everyone who asks it, and it repeats that by itself.
+  if round.leader == @id or @is_in(round) { return out }
+  sent = @committed.sent.of(asker)
+  if received <= sent {
+    out.messages.push((round.leader, :already_saved(round.number, asker, sent)))
   } else if round.number <= @joined.of(round.leader) {
     // That round is over. If a late request could draw a node in again, it might never die out.
   } else if @tentative is some(held) {
@@ -229,39 +225,15 @@ fn Checkpoints.offer_to_leader(self, held: Tentative) -> (NodeId, Message) {
   (held.round.leader, :offer(held.round.number, @member_offer(held)))
 }
 
+fn Checkpoints.open_poll(self) -> edit Poll { @poll else panic("a round is open") }
+
 fn Checkpoints.record_offer(edit self, from: NodeId, offer: Offer, edit out: Output) {
-  edit poll = @poll else panic("offers are recorded only while a round is open")
-
-  // A node can stay out for one asker and then join for another, and its offers may swap places.
-  if poll.offers.get(from) is some(known) and (known.needs is not none or known == offer) { return }
-  poll.offers[from] = offer
-  poll.quiet_retries = 0
-  if poll.is_complete() { @decide(:committed, edit out) }
+  if @open_poll().add_member(from, offer) { @note_progress(edit out) }
 }
 
-fn Poll.shows_sent(self, sender: NodeId, receiver: NodeId, count: Size) -> Bool {
-  @offers.get(sender) is some(offer) and count <= offer.sent.of(receiver)
-}
-
-// Whether the offers show everything that the members have received as sent.
-fn Poll.is_complete(self) -> Bool {
-  every member, offer in @offers {
-    offer.needs is not some(needs)
-      or every sender, count in needs.by_node { @shows_sent(sender, member, count) }
-  }
-}
-
-// The nodes that the round is still waiting for.
-fn Poll.unanswered(self) -> List<NodeId> {
-  var nodes = Set<NodeId>()
-  for member, offer in @offers {
-    needs = offer.needs else continue
-    for sender, count in needs.by_node {
-      if not @shows_sent(sender, member, count) { nodes.add(sender) }
-    }
-  }
-
-  nodes.keys()
+fn Checkpoints.note_progress(edit self, edit out: Output) {
+  @quiet_retries = 0
+  if @open_poll().is_complete() { @decide(:committed, edit out) }
 }
 
 // Ends the open round, and tells its members.
@@ -269,8 +241,8 @@ fn Checkpoints.decide(edit self, outcome: Outcome, edit out: Output) {
   poll = @poll.take() else panic("only an open round is decided")
   number = @last_led()
   verdict: Verdict = if outcome is :committed { :commit } else { :discard }
-  for member, offer in poll.offers {
-    if offer.needs is none or member == @id { continue }
+  for member in poll.members {
+    if member == @id { continue }
     if verdict is :commit { @approved.set(member, number) }
     out.messages.push((member, :verdict(number, verdict)))
   }
