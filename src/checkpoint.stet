@@ -47,7 +47,7 @@ pub data Output {
 
 pub data Tentative { round: Round, state: State }
 
-// All of this is on disk, apart from the last two fields.
+// All of this is on disk, apart from the last three fields.
 pub type Checkpoints {
   pub readonly id: NodeId,
   pub readonly committed: State = State {},
@@ -57,7 +57,8 @@ pub type Checkpoints {
   // For each node, the last round that this node led and committed with it as a member. Writing
   // these numbers is what commits a round.
   approved: Counts = Counts {},
-  poll: Poll? = none,
+  is_leading: Bool = false,  // Whether its own last round is still undecided.
+  poll: Poll = Poll(),
   quiet_retries: Size = 0,
 }
 
@@ -70,9 +71,7 @@ fn Checkpoints.is_in(self, round: Round) -> Bool {
   @tentative is some(held) and held.round == round
 }
 
-fn Checkpoints.is_polling(self, number: Size) -> Bool {
-  @poll is not none and number == @last_led()
-}
+fn Checkpoints.is_polling(self, number: Size) -> Bool { @is_leading and number == @last_led() }
 
 fn Checkpoints.has_decided(self, number: Size) -> Bool {
   number <= @last_led() and not @is_polling(number)
@@ -93,6 +92,7 @@ pub fn Checkpoints.begin(edit self, live: State, has_space: Bool) -> Output {
   held = @save(round, live)
   out.events.push(:saved(round))
   @ask_dependencies(held, edit out)
+  @is_leading = true
   @poll = Poll()
   @record_offer(@id, @member_offer(held), edit out)
   out
@@ -115,7 +115,7 @@ pub fn Checkpoints.handle(
       out.messages.push((from, @verdict_for(from, number)))
     }
     :already_saved(number, asker, sent) => if @is_polling(number) {
-      is_news = @open_poll().show(Channel { sender: from, receiver: asker }, sent)
+      is_news = @poll.show(Channel { sender: from, receiver: asker }, sent)
       if is_news { @note_progress(edit out) }
     }
     :refusal(number, reason) => if @is_polling(number) { @decide(:refused(from, reason), edit out) }
@@ -131,10 +131,10 @@ pub fn Checkpoints.handle(
 pub fn Checkpoints.retry(edit self) -> Output {
   var out = Output {}
   held = @tentative else return out
-  if @poll is some(poll) {
+  if @is_leading {
     @quiet_retries += 1
     if @quiet_retries > patience {
-      @decide(:timed_out(poll.unanswered()), edit out)
+      @decide(:timed_out(@poll.unanswered()), edit out)
       return out
     }
   } else {
@@ -148,8 +148,9 @@ pub fn Checkpoints.retry(edit self) -> Output {
 // A leader forgets its open round, which can then never commit. A member keeps its tentative
 // checkpoint, since the leader may have committed it already.
 pub fn Checkpoints.crash(edit self) -> List<Event> {
-  if @poll is none { return [] }
-  @poll = none
+  if not @is_leading { return [] }
+  @is_leading = false
+  @poll = Poll()
   @tentative = none
   [:ended(Round { leader: @id, number: @last_led() }, :leader_crashed)]
 }
@@ -225,23 +226,21 @@ fn Checkpoints.offer_to_leader(self, held: Tentative) -> (NodeId, Message) {
   (held.round.leader, :offer(held.round.number, @member_offer(held)))
 }
 
-fn Checkpoints.open_poll(self) -> edit Poll { @poll else panic("a round is open") }
-
 fn Checkpoints.record_offer(edit self, from: NodeId, offer: Offer, edit out: Output) {
-  if @open_poll().add_member(from, offer) { @note_progress(edit out) }
+  if @poll.add_member(from, offer) { @note_progress(edit out) }
 }
 
 fn Checkpoints.note_progress(edit self, edit out: Output) {
   @quiet_retries = 0
-  if @open_poll().is_complete() { @decide(:committed, edit out) }
+  if @poll.is_complete() { @decide(:committed, edit out) }
 }
 
 // Ends the open round, and tells its members.
 fn Checkpoints.decide(edit self, outcome: Outcome, edit out: Output) {
-  poll = @poll.take() else panic("only an open round is decided")
+  @is_leading = false
   number = @last_led()
   verdict: Verdict = if outcome is :committed { :commit } else { :discard }
-  for member in poll.members {
+  for member in @poll.members {
     if member == @id { continue }
     if verdict is :commit { @approved.set(member, number) }
     out.messages.push((member, :verdict(number, verdict)))

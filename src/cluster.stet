@@ -1,7 +1,9 @@
 // The nodes, and the packets on their way between them. Whoever drives a Cluster decides what
 // happens next, and may deliver a packet late, many times or never, but can't make one up.
-import ./node { Event, Input, Node, Output, Packet }
+import ./node { Body, Event, Input, Node, Output }
 import ./state { NodeId }
+
+pub data Packet { from: NodeId, to: NodeId, body: Body }
 
 // Names a packet that has been sent.
 pub type Ticket = Size
@@ -35,8 +37,8 @@ pub fn Cluster.drop_packet(edit self, ticket: Ticket) { _ = @packets.swap_remove
 
 fn Cluster.post(edit self, id: NodeId, take output: Output) -> Reaction {
   var tickets = List<Ticket>()
-  for packet in take output.packets {
-    @packets[@next_ticket] = packet
+  for (to, body) in take output.messages {
+    @packets[@next_ticket] = Packet { from: id, to, body }
     tickets.push(@next_ticket)
     @next_ticket += 1
   }

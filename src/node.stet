@@ -7,8 +7,6 @@ import ./state { NodeId, State }
 
 pub type Body = link(link.Message) | checkpoint(checkpoint.Message) | rollback(rollback.Message)
 
-pub data Packet { from: NodeId, to: NodeId, body: Body }
-
 // All that can happen to a node, apart from a packet arriving. It must be running for the first
 // three, which are its own doing.
 pub type Input =
@@ -27,7 +25,7 @@ pub type Event =
   | crashed(Crash)
   | rolled_back(cause: Crash, to: State)
 
-pub data Output { packets: List<Packet> = [], events: List<Event> = [] }
+pub data Output { messages: List<(NodeId, Body)> = [], events: List<Event> = [] }
 
 type Mode =
   | normal
@@ -104,7 +102,7 @@ fn Node.catch_up(edit self, edit out: Output) {
   for from, notice in replace(edit @held_notices, Map()) { @handle_notice(from, notice, edit out) }
   if @mode is :recovering(recovery) {
     if not recovery.is_over() { return }
-    @post_rollback(recovery.resumes(), edit out)
+    out.post_rollback(recovery.resumes())
     @contacts.clear()
     @mode = :normal
   }
@@ -123,13 +121,13 @@ fn Node.send(edit self, to: NodeId, payload: Payload, edit out: Output) {
   @count_action(1)
   @contacts.add(to)
   @live.sent.set(to, @live.sent.of(to) + 1)
-  @post_link(to, @link(to).send(payload), edit out)
+  out.post_link(to, @link(to).send(payload))
 }
 
 fn Node.retry(edit self, edit out: Output) {
-  for peer in @links.keys() { @post_link(peer, @link(peer).retry(), edit out) }
   @post_checkpoint(@checkpoints.retry(), edit out)
-  if @mode is :recovering(recovery) { @post_rollback(recovery.pending_messages(), edit out) }
+  for peer in @links.keys() { out.post_link(peer, @link(peer).retry()) }
+  if @mode is :recovering(recovery) { out.post_rollback(recovery.pending_messages()) }
 }
 
 // How many of a peer's messages are in the committed checkpoint.
@@ -138,7 +136,7 @@ fn Node.saved_from(self, peer: NodeId) -> Size { @checkpoints.committed.received
 fn Node.handle_link(edit self, from: NodeId, message: link.Message, edit out: Output) {
   received = @live.received.of(from)
   saved = @saved_from(from)
-  @post_link(from, @link(from).handle(message, received, saved), edit out)
+  out.post_link(from, @link(from).handle(message, received, saved))
   @receive_from(from, edit out)
 }
 
@@ -156,7 +154,7 @@ fn Node.receive_from(edit self, peer: NodeId, edit out: Output) {
   @live.received.set(peer, received)
   @live.steps += received - before
   saved = @saved_from(peer)
-  @post_link(peer, [@link(peer).ack(received, saved)], edit out)
+  out.post_link(peer, [@link(peer).ack(received, saved)])
 }
 
 fn Node.last_crash(self) -> Crash { Crash { node: @checkpoints.id, number: @crashes } }
@@ -185,7 +183,7 @@ fn Node.roll_back(edit self, cause: Crash, parent: Parent?, edit out: Output) {
   }
 
   recovery = Recovery(parent, notices)
-  @post_rollback(recovery.pending_messages(), edit out)
+  out.post_rollback(recovery.pending_messages())
   @mode = :recovering(recovery)
 }
 
@@ -201,12 +199,12 @@ fn Node.handle_notice(edit self, from: NodeId, notice: Notice, edit out: Output)
       @roll_back(notice.cause, Parent { node: from, generation: notice.generation }, edit out)
     }
 
-    @post_link(from, @link(from).follow_peer(notice.generation, notice.received), edit out)
+    out.post_link(from, @link(from).follow_peer(notice.generation, notice.received))
   }
 
   // The reply to the notice that made this node roll back is the Recovery's to send.
   if @mode is :recovering(recovery) and recovery.was_caused_by(from, notice.generation) { return }
-  @post_rollback([(from, :reply(notice.generation, false))], edit out)
+  out.post_rollback([(from, :reply(notice.generation, false))])
 }
 
 fn Node.hold_notice(edit self, from: NodeId, notice: Notice) {
@@ -217,30 +215,23 @@ fn Node.hold_notice(edit self, from: NodeId, notice: Notice) {
 fn Node.handle_reply(edit self, from: NodeId, generation: Size, is_paused: Bool, edit out: Output) {
   if edit @mode is :recovering(recovery) and recovery.has_sent(from, generation) {
     messages = recovery.record_reply(from, is_paused)
-    @post_rollback(messages, edit out)
+    out.post_rollback(messages)
   } else if is_paused {
     // That recovery has ended, or a crash has wiped it out, and the other node doesn't know.
-    @post_rollback([(from, :resume(generation))], edit out)
-  }
-}
-
-fn Node.post_rollback(self, messages: [(NodeId, rollback.Message)], edit out: Output) {
-  for (to, message) in messages {
-    out.packets.push(Packet { from: @checkpoints.id, to, body: :rollback(message) })
-  }
-}
-
-fn Node.post_link(self, to: NodeId, messages: [link.Message], edit out: Output) {
-  for message in messages {
-    out.packets.push(Packet { from: @checkpoints.id, to, body: :link(message) })
+    out.post_rollback([(from, :resume(generation))])
   }
 }
 
 fn Node.post_checkpoint(edit self, output: checkpoint.Output, edit out: Output) {
   if output.has_committed { @contacts.clear() }
-  for (to, message) in output.messages {
-    out.packets.push(Packet { from: @checkpoints.id, to, body: :checkpoint(message) })
-  }
-
+  for (to, message) in output.messages { out.messages.push((to, :checkpoint(message))) }
   for event in output.events { out.events.push(:checkpoint(event)) }
+}
+
+fn Output.post_link(edit self, to: NodeId, messages: [link.Message]) {
+  for message in messages { @messages.push((to, :link(message))) }
+}
+
+fn Output.post_rollback(edit self, messages: [(NodeId, rollback.Message)]) {
+  for (to, message) in messages { @messages.push((to, :rollback(message))) }
 }
