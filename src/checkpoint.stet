@@ -8,6 +8,7 @@
 // Any packet may be lost, repeated or late. Members repeat theirs until they hear the verdict.
 import ./poll { Channel, Offer, Poll }
 import ./state { Counts, NodeId, State }
+import ./steps
 
 // How many retries in a row a leader waits through, without a new answer, before it gives up.
 const patience = 8
@@ -53,33 +54,40 @@ pub type Checkpoints {
   pub readonly committed: State = State {},
   pub readonly tentative: Tentative? = none,
   // For each leader, the last of its rounds that this node has saved for.
-  joined: Counts = Counts {},
+  pub readonly joined: Counts = Counts {},
   // For each node, the last round that this node led and committed with it as a member. Writing
   // these numbers is what commits a round.
-  approved: Counts = Counts {},
-  is_leading: Bool = false,  // Whether its own last round is still undecided.
-  poll: Poll = Poll(),
+  pub readonly approved: Counts = Counts {},
+  pub readonly is_leading: Bool = false,  // Whether its own last round is still undecided.
+  pub readonly poll: Poll = Poll(),
   quiet_retries: Size = 0,
 }
 
 pub fn Checkpoints.new(id: NodeId) -> Checkpoints { Checkpoints { id } }
 
 // The number of the last round that this node began.
-fn Checkpoints.last_led(self) -> Size { @joined.of(@id) }
+pub fn Checkpoints.last_led(self) -> Size { @joined.of(@id) }
 
-fn Checkpoints.is_in(self, round: Round) -> Bool {
+pub fn Checkpoints.is_in(self, round: Round) -> Bool {
   @tentative is some(held) and held.round == round
 }
 
 fn Checkpoints.is_polling(self, number: Size) -> Bool { @is_leading and number == @last_led() }
 
-fn Checkpoints.has_decided(self, number: Size) -> Bool {
+pub fn Checkpoints.has_decided(self, number: Size) -> Bool {
   number <= @last_led() and not @is_polling(number)
 }
 
 // Begins a round, to save `live`.
 pub fn Checkpoints.begin(edit self, live: State, has_space: Bool) -> Output {
   require @tentative is none
+  proved require steps.is_well_formed(self) and steps.covers(live.sent, @committed.sent)
+  claim steps.is_own_step(old self, self) and steps.vouches_for_all(self, result.messages)
+  claim if has_space {
+    identical(steps.latest(self), live)
+  } else {
+    steps.commits_nothing(old self, self) and @tentative is none
+  }
 
   round = Round { leader: @id, number: @last_led() + 1 }
   var out = Output { events: [:began(round)] }
@@ -91,10 +99,20 @@ pub fn Checkpoints.begin(edit self, live: State, has_space: Bool) -> Output {
 
   held = @save(round, live)
   out.events.push(:saved(round))
-  @ask_dependencies(held, edit out)
   @is_leading = true
   @poll = Poll()
   @record_offer(@id, @member_offer(held), edit out)
+  prove steps.is_well_formed(self)
+  prove if @is_leading { steps.joins(old self, self) }
+  prove if not @is_leading {
+    every sender: NodeId {
+      @poll.needed_on(Channel { sender, receiver: @id })
+        == @poll.shown_on(Channel { sender, receiver: @id })
+    }
+  }
+
+  prove if not @is_leading { steps.acts_alone(old self, self) }
+  if @is_leading { @ask_dependencies(held, edit out) }
   out
 }
 
@@ -106,6 +124,11 @@ pub fn Checkpoints.handle(
   live: State,
   has_space: Bool,
 ) -> Output {
+  proved require steps.is_well_formed(self)
+  proved require @tentative is not none or steps.covers(live.sent, @committed.sent)
+  claim steps.is_response(old self, self, from, message)
+  claim steps.vouches_for_all(self, result.messages)
+
   var out = Output {}
   match message {
     :request(round, received) => return @answer(from, round, received, live, has_space)
@@ -119,7 +142,7 @@ pub fn Checkpoints.handle(
       if is_news { @note_progress(edit out) }
     }
     :refusal(number, reason) => if @is_polling(number) { @decide(:refused(from, reason), edit out) }
-    :verdict(number, verdict) => if @is_in(Round { leader: from, number }) {
+    :verdict(number, verdict) => if not @is_leading and @is_in(Round { leader: from, number }) {
       @obey(verdict, edit out)
     }
   }
@@ -129,6 +152,10 @@ pub fn Checkpoints.handle(
 
 // Called at intervals while the node holds a tentative checkpoint.
 pub fn Checkpoints.retry(edit self) -> Output {
+  proved require steps.is_well_formed(self)
+  claim steps.is_own_step(old self, self) and steps.vouches_for_all(self, result.messages)
+  claim steps.stays(old self, self) or steps.gives_up(old self, self)
+
   var out = Output {}
   held = @tentative else return out
   if @is_leading {
@@ -148,6 +175,9 @@ pub fn Checkpoints.retry(edit self) -> Output {
 // A leader forgets its open round, which can then never commit. A member keeps its tentative
 // checkpoint, since the leader may have committed it already.
 pub fn Checkpoints.crash(edit self) -> List<Event> {
+  proved require steps.is_well_formed(self)
+  claim steps.is_own_step(old self, self) and steps.commits_nothing(old self, self)
+
   if not @is_leading { return [] }
   @is_leading = false
   @poll = Poll()
@@ -204,6 +234,12 @@ fn Checkpoints.save(edit self, round: Round, live: State) -> Tentative {
 
 // The received counts of `state` that are beyond the committed checkpoint's.
 fn Checkpoints.unsaved_receipts(self, state: State) -> Counts {
+  claim every sender: NodeId {
+    count = state.received.of(sender)
+    result.by_node.get(sender)
+      == if count > @committed.received.of(sender) { some(count) } else { none }
+  }
+
   var unsaved = Counts {}
   for sender, count in state.received.by_node {
     if count > @committed.received.of(sender) { unsaved.set(sender, count) }
@@ -213,12 +249,17 @@ fn Checkpoints.unsaved_receipts(self, state: State) -> Counts {
 }
 
 fn Checkpoints.ask_dependencies(self, held: Tentative, edit out: Output) {
+  proved require identical(@tentative, some(held)) and steps.vouches_for_all(self, out.messages)
+  claim steps.vouches_for_all(self, out.messages)
+
   for sender, count in @unsaved_receipts(held.state).by_node {
     if sender != held.round.leader { out.messages.push((sender, :request(held.round, count))) }
   }
 }
 
 fn Checkpoints.member_offer(self, held: Tentative) -> Offer {
+  claim if identical(@tentative, some(held)) { steps.is_true_offer(self, result) }
+
   Offer { sent: held.state.sent, needs: @unsaved_receipts(held.state) }
 }
 
@@ -227,20 +268,45 @@ fn Checkpoints.offer_to_leader(self, held: Tentative) -> (NodeId, Message) {
 }
 
 fn Checkpoints.record_offer(edit self, from: NodeId, offer: Offer, edit out: Output) {
+  proved require steps.is_well_formed(self) and @is_leading and out.messages.is_empty()
+
   if @poll.add_member(from, offer) { @note_progress(edit out) }
 }
 
 fn Checkpoints.note_progress(edit self, edit out: Output) {
+  proved require steps.is_well_formed(self) and @is_leading and out.messages.is_empty()
+
   @quiet_retries = 0
   if @poll.is_complete() { @decide(:committed, edit out) }
 }
 
 // Ends the open round, and tells its members.
 fn Checkpoints.decide(edit self, outcome: Outcome, edit out: Output) {
+  proved require steps.is_well_formed(self) and @is_leading and out.messages.is_empty()
+  proved require outcome is not :committed or @poll.is_complete()
+  claim steps.is_well_formed(self) and steps.vouches_for_all(self, out.messages)
+  claim if outcome is :committed {
+    steps.commits(old self, self)
+  } else {
+    steps.gives_up(old self, self)
+  }
+
   @is_leading = false
   number = @last_led()
   verdict: Verdict = if outcome is :committed { :commit } else { :discard }
   for member in @poll.members {
+    invariant steps.vouches_for_all(self, out.messages)
+    invariant every (_, message) in out.messages {
+      message is :verdict(n, v) and n == number and v == verdict
+    }
+
+    invariant verdict is :commit or identical(@approved, old @approved)
+    invariant every node: NodeId {
+      is_told = @poll.members.has(node) and not _rest.has(node) and node != @id
+      @approved.of(node)
+        == if verdict is :commit and is_told { number } else { (old @approved).of(node) }
+    }
+
     if member == @id { continue }
     if verdict is :commit { @approved.set(member, number) }
     out.messages.push((member, :verdict(number, verdict)))

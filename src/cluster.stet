@@ -1,5 +1,7 @@
 // The nodes, and the packets on their way between them. Whoever drives a Cluster decides what
 // happens next, and may deliver a packet late, many times or never, but can't make one up.
+import ./checkpoint { Checkpoints }
+import ./consistency
 import ./node { Body, Event, Input, Node, Output }
 import ./state { NodeId }
 
@@ -16,28 +18,90 @@ pub type Cluster {
   pub readonly packets: Map<Ticket, Packet> = Map(),
   next_ticket: Ticket = 0,
 }
+  // Rule 1: the committed checkpoints never show a message as received that was not yet sent.
+  claim consistency.is_consistent(checkpoints_of(@nodes))
+  // These are what keep that true.
+  claim consistency.is_sound(checkpoints_of(@nodes))
+  claim every node in @nodes { node.is_well_formed() }
+  claim are_harmless(checkpoints_of(@nodes), @packets)
+
+spec fn checkpoints_of(nodes: [Node]) -> [Checkpoints] { nodes.map(node => node.checkpoints) }
+
+spec fn are_harmless(all: [Checkpoints], packets: Map<Ticket, Packet>) -> Bool {
+  every _, packet in packets {
+    if packet.body is :checkpoint(message) {
+      consistency.is_harmless(all, packet.from, packet.to, message)
+    }
+  }
+}
+
+proof fn step_keeps_rules(
+  before: [Checkpoints],
+  after: [Checkpoints],
+  packets: Map<Ticket, Packet>,
+  id: NodeId,
+  from: NodeId,
+  message: checkpoint.Message?,
+) {
+  require consistency.is_sound(before) and are_harmless(before, packets)
+  require consistency.is_step(before, after, id, from, message)
+  claim consistency.is_sound(after) and are_harmless(after, packets)
+
+  consistency.step_keeps_sound(before, after, id, from, message)
+  prove every _, packet in packets {
+    if packet.body is :checkpoint(other) {
+      consistency.is_harmless(after, packet.from, packet.to, other)
+    }
+  } by {
+    if packet.body is :checkpoint(other) {
+      consistency.step_keeps_harmless(
+        before, after, id, from, message, packet.from, packet.to, other,
+      )
+    }
+  }
+}
 
 pub fn Cluster.new(size: Size) -> Cluster {
   Cluster { nodes: List.filled_by(size, id => Node(id)) }
 }
 
 pub fn Cluster.apply(edit self, id: NodeId, input: Input) -> Reaction {
+  // Rule 4: no crash, restart or timeout changes any node's committed checkpoint.
+  claim input is :begin_checkpoint
+    or consistency.has_same_checkpoints(checkpoints_of(old @nodes), checkpoints_of(@nodes))
+
+  spec before = checkpoints_of(@nodes)
   output = @nodes[id].apply(input)
+  proof step_keeps_rules(before, checkpoints_of(@nodes), @packets, id, id, none)
+  prove if input is not :begin_checkpoint {
+    consistency.has_same_checkpoints(before, checkpoints_of(@nodes))
+  } by {
+    consistency.step_keeps_checkpoints(before, checkpoints_of(@nodes), id, id, none)
+  }
+
   @post(id, output)
 }
 
 // The packet stays in the network until it's dropped.
 pub fn Cluster.deliver(edit self, ticket: Ticket) -> Reaction {
   packet = @packets.get(ticket) else panic("a ticket isn't used after it's dropped")
+  spec before = checkpoints_of(@nodes)
+  spec heard: checkpoint.Message? = if packet.body is :checkpoint(message) { message } else { none }
   output = @nodes[packet.to].handle(packet.from, packet.body)
+  proof step_keeps_rules(before, checkpoints_of(@nodes), @packets, packet.to, packet.from, heard)
   @post(packet.to, output)
 }
 
 pub fn Cluster.drop_packet(edit self, ticket: Ticket) { _ = @packets.swap_remove(ticket) }
 
-fn Cluster.post(edit self, id: NodeId, take output: Output) -> Reaction {
+fn Cluster.post(edit self, id: NodeId, output: Output) -> Reaction {
+  proved require id < @nodes.size and @nodes[id].vouches_for(output)
+  claim identical(@nodes, old @nodes)
+
   var tickets = List<Ticket>()
-  for (to, body) in take output.messages {
+  for (to, body) in output.messages {
+    invariant are_harmless(checkpoints_of(@nodes), @packets)
+
     @packets[@next_ticket] = Packet { from: id, to, body }
     tickets.push(@next_ticket)
     @next_ticket += 1

@@ -4,6 +4,7 @@ import ./checkpoint { Checkpoints }
 import ./link { Link, Payload }
 import ./rollback { Crash, Notice, Parent, Recovery }
 import ./state { NodeId, State }
+import ./steps
 
 pub type Body = link(link.Message) | checkpoint(checkpoint.Message) | rollback(rollback.Message)
 
@@ -56,8 +57,29 @@ pub fn Node.is_waiting(self) -> Bool {
   @mode is not :down and (not @is_running() or @links.any((_, link) => link.is_waiting()))
 }
 
+// What a node would save is never behind what it has saved, unless a crash has wiped it out.
+spec fn Node.is_ahead(self) -> Bool {
+  @mode is :down | :restarted or steps.covers(@live.sent, steps.latest(@checkpoints).sent)
+}
+
+pub spec fn Node.is_well_formed(self) -> Bool {
+  steps.is_well_formed(@checkpoints)
+    and @is_ahead()
+    and (@mode is not :restarted or @checkpoints.tentative is not none)
+}
+
+pub spec fn Node.vouches_for(self, out: Output) -> Bool {
+  every (to, body) in out.messages {
+    if body is :checkpoint(message) { steps.vouches(@checkpoints, to, message) }
+  }
+}
+
 pub fn Node.apply(edit self, input: Input) -> Output {
   require @is_running() or input is not :work(_) | :send(_, _) | :begin_checkpoint
+  proved require @is_well_formed()
+  claim @is_well_formed() and @vouches_for(result)
+  claim steps.is_own_step(old @checkpoints, @checkpoints)
+  claim input is :begin_checkpoint or steps.commits_nothing(old @checkpoints, @checkpoints)
 
   was_running = @is_running()
   var out = Output {}
@@ -76,6 +98,14 @@ pub fn Node.apply(edit self, input: Input) -> Output {
 }
 
 pub fn Node.handle(edit self, from: NodeId, body: Body) -> Output {
+  proved require @is_well_formed()
+  claim @is_well_formed() and @vouches_for(result)
+  claim if body is :checkpoint(message) {
+    steps.is_response(old @checkpoints, @checkpoints, from, message)
+  } else {
+    identical(@checkpoints, old @checkpoints)
+  }
+
   var out = Output {}
   if @mode is :down { return out }
   was_running = @is_running()
@@ -97,6 +127,9 @@ pub fn Node.handle(edit self, from: NodeId, body: Body) -> Output {
 // Does whatever had to wait during a pause, as far as it can now. Notices come before messages, so
 // that the node doesn't act on a message that it knows is undone.
 fn Node.catch_up(edit self, edit out: Output) {
+  proved require steps.is_well_formed(@checkpoints) and @is_ahead() and @vouches_for(out)
+  claim identical(@checkpoints, old @checkpoints) and @is_well_formed() and @vouches_for(out)
+
   if @mode is :down or @checkpoints.tentative is not none { return }
   if @mode is :restarted { @roll_back(@last_crash(), none, edit out) }
   for from, notice in replace(edit @held_notices, Map()) { @handle_notice(from, notice, edit out) }
@@ -125,6 +158,12 @@ fn Node.send(edit self, to: NodeId, payload: Payload, edit out: Output) {
 }
 
 fn Node.retry(edit self, edit out: Output) {
+  proved require @is_well_formed() and out.messages.is_empty()
+  claim @is_ahead() and @vouches_for(out) and identical(@mode, old @mode)
+  claim steps.is_own_step(old @checkpoints, @checkpoints)
+  claim steps.commits_nothing(old @checkpoints, @checkpoints)
+  claim (old @checkpoints).tentative is not none or @checkpoints.tentative is none
+
   @post_checkpoint(@checkpoints.retry(), edit out)
   for peer in @links.keys() { out.post_link(peer, @link(peer).retry()) }
   if @mode is :recovering(recovery) { out.post_rollback(recovery.pending_messages()) }
@@ -141,6 +180,10 @@ fn Node.handle_link(edit self, from: NodeId, message: link.Message, edit out: Ou
 }
 
 fn Node.receive_from(edit self, peer: NodeId, edit out: Output) {
+  claim identical(@checkpoints, old @checkpoints) and identical(@mode, old @mode)
+  claim identical(@live.sent, old @live.sent) and @live.steps >= old @live.steps
+  claim if old @vouches_for(out) { @vouches_for(out) }
+
   if not @is_running() { return }
   before = @live.received.of(peer)
   var received = before
@@ -160,6 +203,8 @@ fn Node.receive_from(edit self, peer: NodeId, edit out: Output) {
 fn Node.last_crash(self) -> Crash { Crash { node: @checkpoints.id, number: @crashes } }
 
 fn Node.crash(edit self, edit out: Output) {
+  proved require steps.is_well_formed(@checkpoints)
+
   @crashes += 1
   out.events.push(:crashed(@last_crash()))
   for event in @checkpoints.crash() { out.events.push(:checkpoint(event)) }
@@ -171,6 +216,12 @@ fn Node.crash(edit self, edit out: Output) {
 
 // Goes back to the committed checkpoint, and tells every node that this may affect.
 fn Node.roll_back(edit self, cause: Crash, parent: Parent?, edit out: Output) {
+  // A node never restores a checkpoint while it's in doubt about a newer one.
+  proved require @checkpoints.tentative is none
+  claim identical(@live, @checkpoints.committed) and @mode is :recovering(_)
+  claim identical(@checkpoints, old @checkpoints)
+  claim if old @vouches_for(out) { @vouches_for(out) }
+
   @live = @checkpoints.committed
   out.events.push(:rolled_back(cause, @live))
   var notices = Map<NodeId, Notice>()
@@ -188,6 +239,14 @@ fn Node.roll_back(edit self, cause: Crash, parent: Parent?, edit out: Output) {
 }
 
 fn Node.handle_notice(edit self, from: NodeId, notice: Notice, edit out: Output) {
+  claim identical(@checkpoints, old @checkpoints)
+  claim if old @vouches_for(out) { @vouches_for(out) }
+  claim (identical(@live, old @live) and identical(@mode, old @mode))
+    or (old @live.received.of(from) > notice.sent
+      and @checkpoints.tentative is none
+      and identical(@live, @checkpoints.committed)
+      and @mode is :recovering(_))
+
   if notice.generation > @link(from).peer_generation {
     has_heard_undone = @live.received.of(from) > notice.sent
     if @checkpoints.tentative is not none and (has_heard_undone or @mode is :restarted) {
@@ -223,15 +282,18 @@ fn Node.handle_reply(edit self, from: NodeId, generation: Size, is_paused: Bool,
 }
 
 fn Node.post_checkpoint(edit self, output: checkpoint.Output, edit out: Output) {
+  proved require out.messages.is_empty() and steps.vouches_for_all(@checkpoints, output.messages)
+  claim @vouches_for(out) and identical(self, Node { ..old self, contacts: @contacts })
+
   if output.has_committed { @contacts.clear() }
-  for (to, message) in output.messages { out.messages.push((to, :checkpoint(message))) }
+  out.messages.append(output.messages.map(((to, message)) => (to, Body.checkpoint(message))))
   for event in output.events { out.events.push(:checkpoint(event)) }
 }
 
 fn Output.post_link(edit self, to: NodeId, messages: [link.Message]) {
-  for message in messages { @messages.push((to, :link(message))) }
+  @messages.append(messages.map(message => (to, Body.link(message))))
 }
 
 fn Output.post_rollback(edit self, messages: [(NodeId, rollback.Message)]) {
-  for (to, message) in messages { @messages.push((to, :rollback(message))) }
+  @messages.append(messages.map(((to, message)) => (to, Body.rollback(message))))
 }
