@@ -84,11 +84,42 @@ pub fn Cluster.apply(edit self, id: NodeId, input: Input) -> Reaction {
 
 // The packet stays in the network until it's dropped.
 pub fn Cluster.deliver(edit self, ticket: Ticket) -> Reaction {
+  // Rule 4: only a yes to a leader changes a committed checkpoint, and then it changes all of its
+  // members' at once. A refusal or a verdict changes none.
+  claim consistency.has_same_checkpoints(checkpoints_of(old @nodes), checkpoints_of(@nodes))
+    or ((old @packets).get(ticket) is some(answer)
+      and answer.body is :checkpoint(:offer(_, _) | :already_saved(_, _, _))
+      and consistency.commit_together(
+        checkpoints_of(old @nodes),
+        checkpoints_of(@nodes),
+        answer.to,
+      ))
+
   packet = @packets.get(ticket) else panic("a ticket isn't used after it's dropped")
   spec before = checkpoints_of(@nodes)
   spec heard: checkpoint.Message? = if packet.body is :checkpoint(message) { message } else { none }
   output = @nodes[packet.to].handle(packet.from, packet.body)
   proof step_keeps_rules(before, checkpoints_of(@nodes), @packets, packet.to, packet.from, heard)
+  proof {
+    if heard is some(message) {
+      consistency.response_is_all_or_nothing(
+        before,
+        checkpoints_of(@nodes),
+        packet.to,
+        packet.from,
+        message,
+      )
+    } else {
+      consistency.step_keeps_checkpoints(
+        before,
+        checkpoints_of(@nodes),
+        packet.to,
+        packet.from,
+        none,
+      )
+    }
+  }
+
   @post(packet.to, output)
 }
 

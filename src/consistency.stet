@@ -32,6 +32,17 @@ pub spec fn has_same_checkpoints(before: [Checkpoints], after: [Checkpoints]) ->
     and every id in 0..before.size { identical(committed_of(after, id), committed_of(before, id)) }
 }
 
+// The members of a leader's round all move to their tentative checkpoints, and nobody else moves.
+pub spec fn commit_together(before: [Checkpoints], after: [Checkpoints], leader: NodeId) -> Bool {
+  leader < before.size == after.size and every id in 0..before.size {
+    is_member = after[leader].poll.members.has(id)
+    identical(
+      committed_of(after, id),
+      if is_member { latest(before[id]) } else { committed_of(before, id) },
+    )
+  }
+}
+
 // A message that's still in the network either tells the truth, or can no longer mislead anyone.
 pub spec fn is_harmless(all: [Checkpoints], from: NodeId, to: NodeId, message: Message) -> Bool {
   from < all.size

@@ -97,6 +97,16 @@ pub fn Node.apply(edit self, input: Input) -> Output {
   out
 }
 
+// Whether a packet shows an unsaved dependency: its sender has received a message that this node
+// hasn't saved, or has undone one that this node has received.
+spec fn Node.is_concerned_by(self, from: NodeId, body: Body) -> Bool {
+  match body {
+    :checkpoint(:request(_, received)) => received > @checkpoints.committed.sent.of(from)
+    :rollback(:notice(notice)) => notice.sent < @live.received.of(from)
+    else => false
+  }
+}
+
 pub fn Node.handle(edit self, from: NodeId, body: Body) -> Output {
   proved require @is_well_formed()
   claim @is_well_formed() and @vouches_for(result)
@@ -104,6 +114,13 @@ pub fn Node.handle(edit self, from: NodeId, body: Body) -> Output {
     steps.is_response(old @checkpoints, @checkpoints, from, message)
   } else {
     identical(@checkpoints, old @checkpoints)
+  }
+
+  // Rules 2 and 3: no other packet makes a running node pause, save or lose a step.
+  claim if old @is_running() and not (old self).is_concerned_by(from, body) {
+    @is_running()
+      and identical(@checkpoints.committed, old @checkpoints.committed)
+      and @live.steps >= old @live.steps
   }
 
   var out = Output {}

@@ -89,15 +89,13 @@ proof fn commit_is_consistent(before: [Checkpoints], after: [Checkpoints], id: N
   require every other in 0..before.size { other == id or identical(after[other], before[other]) }
   require before[id].is_leading and steps.commits(before[id], after[id])
   require is_true_poll(before, id, before[id].last_led(), after[id].poll)
-  claim is_consistent(after)
+  claim is_consistent(after) and commit_together(before, after, id)
 
   poll = after[id].poll
+  prove commit_together(before, after, id)
   prove every node in 0..before.size {
     if poll.members.has(node) {
       identical(committed_of(before, node), before[node].committed)
-        and identical(committed_of(after, node), latest(before[node]))
-    } else {
-      identical(committed_of(after, node), committed_of(before, node))
     }
   }
 
@@ -135,4 +133,23 @@ pub proof fn step_keeps_harmless(
   require is_sound(before) and is_step(before, after, id, from, message)
   require is_harmless(before, sender, receiver, other)
   claim is_harmless(after, sender, receiver, other)
+}
+
+pub proof fn response_is_all_or_nothing(
+  before: [Checkpoints],
+  after: [Checkpoints],
+  id: NodeId,
+  from: NodeId,
+  message: Message,
+) {
+  require is_sound(before) and is_step(before, after, id, from, message)
+  claim has_same_checkpoints(before, after)
+    or (message is :offer(_, _) | :already_saved(_, _, _) and commit_together(before, after, id))
+
+  if commits_nothing(before[id], after[id]) or steps.obeys(before[id], after[id], from, message) {
+    step_keeps_checkpoints(before, after, id, from, message)
+  } else {
+    tally_is_true(before, after[id], id, from, message)
+    commit_is_consistent(before, after, id)
+  }
 }
