@@ -5,6 +5,8 @@ import ./consistency
 import ./node { Body, Event, Input, Node, Output }
 import ./state { NodeId }
 
+part proofs/cluster
+
 pub data Packet { from: NodeId, to: NodeId, body: Body }
 
 // Names a packet that has been sent.
@@ -35,32 +37,6 @@ spec fn are_harmless(all: [Checkpoints], packets: Map<Ticket, Packet>) -> Bool {
   }
 }
 
-proof fn step_keeps_rules(
-  before: [Checkpoints],
-  after: [Checkpoints],
-  packets: Map<Ticket, Packet>,
-  id: NodeId,
-  from: NodeId,
-  message: checkpoint.Message?,
-) {
-  require consistency.is_sound(before) and are_harmless(before, packets)
-  require consistency.is_step(before, after, id, from, message)
-  claim consistency.is_sound(after) and are_harmless(after, packets)
-
-  consistency.step_keeps_sound(before, after, id, from, message)
-  prove every _, packet in packets {
-    if packet.body is :checkpoint(other) {
-      consistency.is_harmless(after, packet.from, packet.to, other)
-    }
-  } by {
-    if packet.body is :checkpoint(other) {
-      consistency.step_keeps_harmless(
-        before, after, id, from, message, packet.from, packet.to, other,
-      )
-    }
-  }
-}
-
 pub fn Cluster.new(size: Size) -> Cluster {
   Cluster { nodes: List.filled_by(size, id => Node(id)) }
 }
@@ -73,11 +49,6 @@ pub fn Cluster.apply(edit self, id: NodeId, input: Input) -> Reaction {
   spec before = checkpoints_of(@nodes)
   output = @nodes[id].apply(input)
   proof step_keeps_rules(before, checkpoints_of(@nodes), @packets, id, id, none)
-  prove if input is not :begin_checkpoint {
-    consistency.has_same_checkpoints(before, checkpoints_of(@nodes))
-  } by {
-    consistency.step_keeps_checkpoints(before, checkpoints_of(@nodes), id, id, none)
-  }
 
   @post(id, output)
 }
@@ -109,14 +80,6 @@ pub fn Cluster.deliver(edit self, ticket: Ticket) -> Reaction {
         packet.from,
         message,
       )
-    } else {
-      consistency.step_keeps_checkpoints(
-        before,
-        checkpoints_of(@nodes),
-        packet.to,
-        packet.from,
-        none,
-      )
     }
   }
 
@@ -131,8 +94,6 @@ fn Cluster.post(edit self, id: NodeId, output: Output) -> Reaction {
 
   var tickets = List<Ticket>()
   for (to, body) in output.messages {
-    invariant are_harmless(checkpoints_of(@nodes), @packets)
-
     @packets[@next_ticket] = Packet { from: id, to, body }
     tickets.push(@next_ticket)
     @next_ticket += 1

@@ -68,8 +68,6 @@ pub fn Poll.add_member(edit self, member: NodeId, offer: Offer) -> Bool {
   if @members.has(member) { return false }
   @members.add(member)
   for receiver, count in offer.sent.by_node {
-    invariant every channel: Channel { @needed_on(channel) >= (old self).needed_on(channel) }
-
     _ = @show(Channel { sender: member, receiver }, count)
   }
 

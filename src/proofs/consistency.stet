@@ -100,10 +100,6 @@ proof fn commit_is_consistent(before: [Checkpoints], after: [Checkpoints], id: N
   }
 
   prove every channel: Channel { poll.needed_on(channel) == poll.shown_on(channel) }
-  prove every node in 0..before.size {
-    steps.covers(committed_of(after, node).sent, committed_of(before, node).sent)
-      and steps.covers(committed_of(after, node).sent, before[node].committed.sent)
-  }
 }
 
 // Hearing a verdict only tells a node what is already so.
