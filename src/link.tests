@@ -57,3 +57,13 @@ test "an undone message isn't taken for the one that reuses its number" {
   _ = receiver.handle(sender.send(80)[0], 0, 0)
   expect receiver.take_next(0) == 80
 }
+
+test "an acknowledgment of an undone message doesn't count for the one that reuses its number" {
+  var sender = Link()
+  _ = sender.send(70)
+  late_ack = Link().ack(1, 0)
+  sender.roll_back(0)
+  _ = sender.send(80)
+  _ = sender.handle(late_ack, 0, 0)
+  expect sender.is_waiting()
+}

@@ -61,6 +61,12 @@ test "a stranger that's down holds up neither a checkpoint nor a rollback" {
   expect record.attempts.values()[0].ending is some(end) and end.tick == 32
 }
 
+test "after a checkpoint, a rollback doesn't wait for the nodes that were heard from before it" {
+  record =
+    play(["0 b send a hi", "5 a checkpoint", "20 b crash 999", "20 a crash 1", "30 a checkpoint"])
+  expect record.attempts.values().map(attempt => attempt.tick) == [5, 30]
+}
+
 test "a node stays down until the last of its overlapping crashes is over" {
   record = play(["0 a crash 50", "1 a crash 5", "2 a checkpoint"])
   expect record.rollbacks.size == 1 and record.attempts.values()[0].tick == 50
