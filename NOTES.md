@@ -19,3 +19,24 @@
 5. Crashes neither lose nor repeat a message. When the run ends, each node has received just what the
    others have sent it, once and in order.
 6. Nobody stays paused for good, once the crashed nodes are back and packets get through.
+
+## Other rules that a user would notice
+- Every node starts with an empty committed checkpoint.
+- A node that's down or in a round takes no steps. Its lines, checkpoints included, wait their turn.
+- Work and sends take no time. After a rollback, a node does its lost ones again, and those sends are
+  new messages. It doesn't repeat a `checkpoint` line.
+- A message is listed as replayed only if a rollback undid its receipt and it was received again. One
+  that's first received late, after a lost packet or a crash, isn't listed.
+- A node that's asked to save while it's in another round refuses, if that round's leader is earlier
+  on the `nodes` line than the asking round's. Otherwise the request waits.
+- Nodes retry every 2 × `--max-delay` + 1 ticks. A leader discards its round at the ninth retry in a
+  row with no new answer.
+- A discarded round's participants are the nodes that saved for it, even after it was discarded.
+- A member that hasn't heard the verdict waits for its leader, even while that's down. A rollback waits
+  for the nodes that its members have talked to since their checkpoints, and for no others.
+- When crashes overlap, a node may roll back more than once. Each rollback is listed under the crash
+  that reached it.
+- A crash of a node that's already down only keeps it down until the later of the two ends.
+- Lines may be in any order of ticks. Within a tick, packets and restarts that were already due come
+  first, and then the lines in the file's order.
+- A script's numbers go from 0 to 4,294,967,295. A node can't send to itself.
