@@ -72,6 +72,19 @@ test "a node stays down until the last of its overlapping crashes is over" {
   expect record.rollbacks.size == 1 and record.attempts.values()[0].tick == 50
 }
 
+test "a disk stays full until the last of its overlapping lines is over" {
+  lines = each(["0 a disk-full 50", "1 a disk-full 5"], ["0 a disk-full 5", "1 a disk-full 49"])
+  record = play(lines + ["49 a checkpoint", "50 a checkpoint"])
+  expect outcomes(record) == [:refused(0, :no_space), :committed]
+}
+
+test "a checkpoint that had to wait saves the lines before it, and not those after" {
+  pause = each(["5 a crash 10"], ["0 b send a hi", "5 b crash 1", "5 a checkpoint"])
+  waiting = ["5 a work 7", "5 a send c out", "5 a checkpoint", "5 a work 100"]
+  record = play(pause + waiting + ["99 a crash 1"])
+  expect losses(record).last() == (0, if pause.size == 1 { 100 } else { 101 })
+}
+
 type Member = Int where 0 <= it <= 3
 type Offset = Int where 1 <= it <= 3
 type Pause = u32 where it <= 6
@@ -131,4 +144,64 @@ test "a run ends as it would have with no crash and no lost packet" (
   }
 
   expect heard == labels
+}
+
+type LoneOrder = work(u8) | checkpoint | crash(Pause) | disk_full(Pause)
+
+// What a node that talks to nobody does, tick by tick, according to NOTES.md.
+data Loner {
+  up_at: Int = 0,
+  space_at: Int = 0,
+  waiting: Deque<LoneOrder> = Deque(),
+  unsaved_steps: Int = 0,
+  attempts: List<(Int, Outcome)> = [],
+  losses: List<(NodeId, Int)> = [],
+}
+
+fn Loner.catch_up(edit self, tick: Int) {
+  while tick >= @up_at and @waiting.pop_front() is some(order) {
+    if order is :work(units) {
+      @unsaved_steps += units
+    } else if tick < @space_at {
+      @attempts.push((tick, :refused(0, :no_space)))
+    } else {
+      @attempts.push((tick, :committed))
+      @unsaved_steps = 0
+    }
+  }
+}
+
+// Lines are at even ticks. Crashes end at odd ones and full disks at even ones, so they never tie.
+test "a node on its own does its lines in order, as soon as it's up" (
+  orders: List<(Pause, LoneOrder)>,
+) {
+  var lines = List<Text>(), model = Loner {}, tick = 0
+  for (pause, order) in orders {
+    for _ in 0..2 * (pause % 3) {
+      tick += 1
+      model.catch_up(tick)
+    }
+
+    match order {
+      :work(units) => lines.push("{tick} a work {units}")
+      :checkpoint => lines.push("{tick} a checkpoint")
+      :crash(length) => {
+        lines.push("{tick} a crash {2 * length + 1}")
+        if tick >= model.up_at { model.losses.push((0, model.unsaved_steps)) }
+        model.up_at = max(model.up_at, tick + 2 * length + 1)
+      }
+      :disk_full(length) => {
+        lines.push("{tick} a disk-full {2 * length + 2}")
+        model.space_at = max(model.space_at, tick + 2 * length + 2)
+      }
+    }
+
+    if order is :work(_) | :checkpoint { model.waiting.push_back(order) }
+    model.catch_up(tick)
+  }
+
+  model.catch_up(max(tick, model.up_at))
+  record = play(lines)
+  expect record.attempts.values().map(attempt => attempt.tick) == model.attempts.map(a => a.0)
+  expect outcomes(record) == model.attempts.map(a => a.1) and losses(record) == model.losses
 }
