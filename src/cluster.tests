@@ -2,6 +2,8 @@
 // node's whole history, with a different payload for every send, and never reads a message count.
 import random
 import ./checkpoint { Round }
+import ./record { Loss, Message, Record }
+import ./rollback { Crash }
 
 type Step = sent(to: NodeId, payload: Int) | heard(from: NodeId, payload: Int)
 
@@ -22,22 +24,28 @@ fn heard_from(steps: [Step], sender: NodeId) -> List<Int> {
   })
 }
 
+// The part of a node's history that a rollback undid, and the payloads that it heard again.
+data Undoing { cause: Crash, node: NodeId, steps: List<Step>, repeated: List<Int> = [] }
+
 data Trial {
   cluster: Cluster,
   histories: List<History>,
-  // For each round, its members and the size of the history that each saved.
-  rounds: Map<Round, Map<NodeId, Size>> = Map(),
+  // For each round, its members and the history that each saved.
+  rounds: Map<Round, Map<NodeId, List<Step>>> = Map(),
   commits: List<Round> = [],
-  next_payload: Int = 0,
+  payloads: Set<Int> = Set(),
   crashed: Set<NodeId> = Set(),  // The nodes that have crashed, and not rolled back yet.
-  rollbacks: List<NodeId> = [],
+  undoings: List<Undoing> = [],
+  record: Record,  // What the report would be made from. It's judged too.
 }
 
 fn Trial.new(size: Size) -> Trial {
-  Trial { cluster: Cluster(size), histories: List.filled(size, History {}) }
+  Trial { cluster: Cluster(size), histories: List.filled(size, History {}), record: Record(size) }
 }
 
 fn Trial.size(self) -> Size { @histories.size }
+
+fn Trial.rollbacks(self) -> List<NodeId> { @undoings.map(undoing => undoing.node) }
 
 fn Trial.saved_steps(self, id: NodeId) -> [Step] {
   @histories[id].steps[..@histories[id].committed]
@@ -52,25 +60,25 @@ fn Trial.depends_on(self, receiver: NodeId, sender: NodeId) -> Bool {
 fn Trial.apply(edit self, id: NodeId, input: Input) { @observe(@cluster.apply(id, input)) }
 
 fn Trial.send(edit self, from: NodeId, to: NodeId) {
-  @next_payload += 1
-  @histories[from].steps.push(:sent(to, @next_payload))
-  @apply(from, :send(to, @next_payload))
+  payload = @record.note_send(Message { from, to, label: "" })
+  expect not @payloads.has(payload)
+  @payloads.add(payload)
+  @histories[from].steps.push(:sent(to, payload))
+  @apply(from, :send(to, payload))
 }
 
 fn Trial.observe(edit self, reaction: Reaction) {
   id = reaction.node
   for event in reaction.events {
+    @record.note(0, id, event)
     match event {
-      :received(from, payload) => @histories[id].steps.push(:heard(from, payload))
+      :received(from, payload) => @hear(id, from, payload)
       :checkpoint(:began(round)) => @rounds[round] = Map()
-      :checkpoint(:saved(round)) => {
-        expect not @rounds[round].has(id)
-        @rounds[round][id] = @histories[id].steps.size
-      }
+      :checkpoint(:saved(round)) => @save(id, round)
       :checkpoint(:ended(round, :committed)) => @commit(round)
       :checkpoint(:ended(_, _)) => {}
       :crashed(_) => @crashed.add(id)
-      :rolled_back(_, state) => @roll_back(id, state.steps)
+      :rolled_back(cause, state) => @roll_back(id, cause, state.steps)
     }
   }
 
@@ -80,11 +88,30 @@ fn Trial.observe(edit self, reaction: Reaction) {
     or checkpoints.committed.steps == @histories[id].committed
 }
 
+fn Trial.hear(edit self, id: NodeId, from: NodeId, payload: Int) {
+  step = Step.heard(from, payload)
+  @histories[id].steps.push(step)
+  if @undoings.find_last_where(undoing => undoing.steps.has(step)) is some(at) {
+    @undoings[at].repeated.push(payload)
+  }
+}
+
+fn Trial.save(edit self, id: NodeId, round: Round) {
+  // Rule 2, which also holds for a round that will be discarded, or already has been.
+  saved = @saved_steps(id)
+  expect id == round.leader or @rounds[round].any((member, steps) => {
+    heard_from(steps, id).any(payload => not saved.has(:sent(member, payload)))
+  })
+
+  expect not @rounds[round].has(id)
+  @rounds[round][id] = @histories[id].steps
+}
+
 fn Trial.commit(edit self, round: Round) {
   // Rule 2: the members are just the nodes that the leader depends on, directly or not.
   needed = @reachable(round.leader, (member, other) => @depends_on(member, other))
   expect Set.of(@rounds[round].keys()) == needed
-  for member, size in @rounds[round] { @histories[member].committed = size }
+  for member, steps in @rounds[round] { @histories[member].committed = steps.size }
   @commits.push(round)
 
   // Rule 1.
@@ -102,7 +129,7 @@ fn Trial.has_heard_undone(self, receiver: NodeId) -> Bool {
   })
 }
 
-fn Trial.roll_back(edit self, id: NodeId, steps: Size) {
+fn Trial.roll_back(edit self, id: NodeId, cause: Crash, steps: Size) {
   // Rule 3.
   expect @crashed.has(id) or @has_heard_undone(id)
 
@@ -110,8 +137,25 @@ fn Trial.roll_back(edit self, id: NodeId, steps: Size) {
   expect steps == @histories[id].committed
 
   _ = @crashed.swap_remove(id)
-  @histories[id].steps.truncate(steps)
-  @rollbacks.push(id)
+  @undoings.push(Undoing { cause, node: id, steps: @histories[id].steps.split_off(steps) })
+}
+
+// The record's participants, lost steps, replayed messages and totals are those of the histories.
+fn Trial.judge_record(self) {
+  for round, members in @rounds { expect @record.attempts[round].members == members.keys() }
+  for crash, rollback in @record.rollbacks {
+    caused = @undoings.filter(undoing => undoing.cause == crash)
+    expect rollback.losses == caused.map(lost => Loss { node: lost.node, steps: lost.steps.size })
+    expect rollback.replays.sorted() == caused.flat_map(lost => copy lost.repeated).sorted()
+  }
+
+  for id, progress in @record.nodes {
+    own = @undoings.filter(undoing => undoing.node == id)
+    expect progress.steps == @histories[id].steps.size
+    expect progress.checkpoints == @commits.count(round => @rounds[round].has(id))
+    expect progress.rollbacks == own.size
+    expect progress.lost_steps == own.sum(undoing => undoing.steps.size)
+  }
 }
 
 fn Trial.reachable(self, start: NodeId, leads_to: fn(NodeId, NodeId) -> Bool) -> Set<NodeId> {
@@ -170,6 +214,8 @@ fn Trial.settle(edit self, edit rng: random.Rng) {
         == sent_to(@histories[sender].steps, receiver)
     }
   }
+
+  @judge_record()
 }
 
 type TrialSize = Int where 2 <= it <= 6
@@ -209,7 +255,7 @@ test "one crash rolls back the nodes that depend on it, each once" (size: TrialS
   affected = trial.reachable(victim, (member, other) => trial.depends_on(other, member))
   trial.apply(victim, :crash)
   trial.settle(edit rng)
-  expect trial.rollbacks.sorted() == affected.keys().sorted()
+  expect trial.rollbacks().sorted() == affected.keys().sorted()
 }
 
 test "a crash rolls no node back twice while the others keep talking" (size: TrialSize, seed: Int) {
@@ -218,5 +264,5 @@ test "a crash rolls no node back twice while the others keep talking" (size: Tri
   trial.apply(rng.below(size), :crash)
   for _ in 0..600 { trial.take_random_step(0, edit rng) }
   trial.settle(edit rng)
-  expect Set.of(trial.rollbacks).size == trial.rollbacks.size
+  expect Set.of(trial.rollbacks()).size == trial.rollbacks().size
 }

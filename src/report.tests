@@ -211,3 +211,47 @@ test "the report of a quiet run is the model's" (seed: Int) { try_quiet_run(seed
 test "the report of a quiet run is the model's, for a fixed range of seeds" {
   try_quiet_run(each(0..60))
 }
+
+// Rounds and crashes overlap here, on a bad network, so no short model can say who's in which.
+// src/cluster.tests judges that. Each node's totals must still be what the paragraphs add up to.
+fn try_busy_run(seed: Int) {
+  var rng = random.new(seed), model = Model {}, lines = List<Text>()
+  for _ in 0..80 {
+    id = rng.below(names.size)
+    to = other_than(id, edit rng)
+    command: Text = match rng.below(10) {
+      0 => "disk-full {rng.below(20)}"
+      1..=2 => "checkpoint"
+      3..=4 => "crash {rng.below(20)}"
+      else => {
+        model.send(id, to, "hi")
+        "send {names[to]} hi"
+      }
+    }
+
+    lines.push("{rng.below(600)} {names[id]} {command}")
+  }
+
+  network = Network { seed, max_delay: 3, loss: rng.below(40), repeats: rng.below(40) }
+  report = read_report(printed(lines, network))
+  for id, name in names {
+    var totals = Totals { steps: model.totals[id].steps }
+    for paragraph in report.paragraphs {
+      inside = paragraph.items("participants") + paragraph.items("rolled back")
+      expect paragraph.fields.is_empty()
+        or paragraph.items("left alone").has(name) != inside.has(name)
+      is_committed = paragraph.items("outcome").any(outcome => outcome.starts_with("committed"))
+      if is_committed and inside.has(name) { totals.checkpoints += 1 }
+      totals.rollbacks += paragraph.items("rolled back").count(member => member == name)
+      for loss in paragraph.items("lost steps") {
+        if loss.strip_prefix("{name} ") is some(steps) { totals.lost_steps += number(steps) }
+      }
+    }
+
+    expect report.totals[id] == totals
+  }
+}
+
+test "the totals of a busy run add up" (seed: Int) { try_busy_run(seed) }
+
+test "the totals of a busy run add up, for a fixed range of seeds" { try_busy_run(each(0..40)) }
