@@ -83,10 +83,11 @@ pub fn Checkpoints.begin(edit self, live: State, has_space: Bool) -> Output {
   require @tentative is none
   proved require steps.is_well_formed(self) and steps.covers(live.sent, @committed.sent)
   claim steps.is_own_step(old self, self) and steps.vouches_for_all(self, result.messages)
-  claim if has_space {
-    identical(steps.latest(self), live)
+  claim if has_space { identical(steps.latest(self), live) } else { @tentative is none }
+  claim if has_space and steps.needs_nobody(old self, live) {
+    steps.adopts(old self, self, live)
   } else {
-    steps.commits_nothing(old self, self) and @tentative is none
+    steps.commits_nothing(old self, self)
   }
 
   round = Round { leader: @id, number: @last_led() + 1 }
@@ -101,7 +102,9 @@ pub fn Checkpoints.begin(edit self, live: State, has_space: Bool) -> Output {
   out.events.push(:saved(round))
   @is_leading = true
   @poll = Poll()
+  prove if steps.needs_nobody(old self, live) { @member_offer(held).needs_only(@id) }
   @record_offer(@id, @member_offer(held), edit out)
+  prove if steps.needs_nobody(old self, live) { not @is_leading }
   prove steps.is_well_formed(self)
   prove if @is_leading { steps.joins(old self, self) }
   prove if not @is_leading {

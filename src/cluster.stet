@@ -42,13 +42,23 @@ pub fn Cluster.new(size: Size) -> Cluster {
 }
 
 pub fn Cluster.apply(edit self, id: NodeId, input: Input) -> Reaction {
-  // Rule 4: no crash, restart or timeout changes any node's committed checkpoint.
-  claim input is :begin_checkpoint
-    or consistency.has_same_checkpoints(checkpoints_of(old @nodes), checkpoints_of(@nodes))
+  // Rule 4: no crash, restart, timeout or full disk changes any node's committed checkpoint. A
+  // round that needs only its leader commits as it begins, and changes only the leader's.
+  claim if input is :begin_checkpoint and (old @nodes)[id].can_commit_alone() {
+    consistency.commits_alone(
+      checkpoints_of(old @nodes),
+      checkpoints_of(@nodes),
+      id,
+      (old @nodes)[id].live,
+    )
+  } else {
+    consistency.has_same_checkpoints(checkpoints_of(old @nodes), checkpoints_of(@nodes))
+  }
 
   spec before = checkpoints_of(@nodes)
   output = @nodes[id].apply(input)
   proof step_keeps_rules(before, checkpoints_of(@nodes), @packets, id, id, none)
+  proof consistency.own_step_keeps_others(before, checkpoints_of(@nodes), id)
 
   @post(id, output)
 }

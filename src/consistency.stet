@@ -43,6 +43,18 @@ pub spec fn commit_together(before: [Checkpoints], after: [Checkpoints], leader:
   }
 }
 
+// One node's committed checkpoint becomes `saved`, and nobody else's moves.
+pub spec fn commits_alone(
+  before: [Checkpoints],
+  after: [Checkpoints],
+  leader: NodeId,
+  saved: State,
+) -> Bool {
+  after.size == before.size and every id in 0..before.size {
+    identical(committed_of(after, id), if id == leader { saved } else { committed_of(before, id) })
+  }
+}
+
 // A message that's still in the network either tells the truth, or can no longer mislead anyone.
 pub spec fn is_harmless(all: [Checkpoints], from: NodeId, to: NodeId, message: Message) -> Bool {
   from < all.size

@@ -74,12 +74,20 @@ pub spec fn Node.vouches_for(self, out: Output) -> Bool {
   }
 }
 
+pub spec fn Node.can_commit_alone(self) -> Bool {
+  @has_space and steps.needs_nobody(@checkpoints, @live)
+}
+
 pub fn Node.apply(edit self, input: Input) -> Output {
   require @is_running() or input is not :work(_) | :send(_, _) | :begin_checkpoint
   proved require @is_well_formed()
   claim @is_well_formed() and @vouches_for(result)
   claim steps.is_own_step(old @checkpoints, @checkpoints)
-  claim input is :begin_checkpoint or steps.commits_nothing(old @checkpoints, @checkpoints)
+  claim if input is :begin_checkpoint and (old self).can_commit_alone() {
+    steps.adopts(old @checkpoints, @checkpoints, old @live)
+  } else {
+    steps.commits_nothing(old @checkpoints, @checkpoints)
+  }
 
   was_running = @is_running()
   var out = Output {}

@@ -8,6 +8,13 @@ pub data Offer {
   needs: Counts,  // Its received counts, for the nodes that it has heard from since its last one.
 }
 
+// Whether all that it needs is what `member` sent to itself.
+pub spec fn Offer.needs_only(self, member: NodeId) -> Bool {
+  every sender: NodeId {
+    @needs.of(sender) <= if sender == member { @sent.of(member) } else { 0 }
+  }
+}
+
 pub data Channel { sender: NodeId, receiver: NodeId }
 
 pub type Poll {
@@ -64,14 +71,20 @@ pub spec fn Poll.gains_member(self, after: Poll, member: NodeId, offer: Offer) -
 pub fn Poll.add_member(edit self, member: NodeId, offer: Offer) -> Bool {
   claim (old self).gains_member(self, member, offer)
   claim result == not (old @members).has(member)
+  claim if (old self).is_complete() and offer.needs_only(member) { @is_complete() }
 
   if @members.has(member) { return false }
   @members.add(member)
   for receiver, count in offer.sent.by_node {
+    invariant if (old self).is_complete() { @is_complete() }
+    invariant _rest.has(member)
+      or @shown_on(Channel { sender: member, receiver: member }) >= offer.sent.of(member)
+
     _ = @show(Channel { sender: member, receiver }, count)
   }
 
   for sender, count in offer.needs.by_node {
+    invariant if (old self).is_complete() and offer.needs_only(member) { @is_complete() }
     invariant every channel: Channel {
       if channel.receiver != member {
         @needed_on(channel) >= (old self).needed_on(channel)
@@ -90,6 +103,7 @@ pub fn Poll.add_member(edit self, member: NodeId, offer: Offer) -> Bool {
 // Notes that this many messages are saved as sent. Returns whether this is news.
 pub fn Poll.show(edit self, channel: Channel, count: Size) -> Bool {
   claim (old self).gains_count(self, channel, count)
+  claim if (old self).is_complete() { @is_complete() }
 
   if count <= @shown_on(channel) { return false }
   @shown[channel] = count

@@ -94,6 +94,18 @@ pub spec fn acts_alone(a: Checkpoints, b: Checkpoints) -> Bool {
     }
 }
 
+// Since its committed checkpoint, the node has received nothing, except what it sent to itself.
+pub spec fn needs_nobody(c: Checkpoints, live: State) -> Bool {
+  every sender: NodeId {
+    live.received.of(sender) <= c.committed.received.of(sender)
+      or (sender == c.id and live.received.of(sender) <= live.sent.of(sender))
+  }
+}
+
+pub spec fn adopts(a: Checkpoints, b: Checkpoints, saved: State) -> Bool {
+  b.tentative is none and identical(b.committed, saved) and identical(b.approved, a.approved)
+}
+
 pub spec fn obeys(a: Checkpoints, b: Checkpoints, from: NodeId, message: Message) -> Bool {
   message is :verdict(number, verdict)
     and a.is_in(Round { leader: from, number })

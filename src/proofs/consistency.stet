@@ -116,6 +116,17 @@ pub proof fn step_keeps_checkpoints(
   claim has_same_checkpoints(before, after)
 }
 
+pub proof fn own_step_keeps_others(before: [Checkpoints], after: [Checkpoints], id: NodeId) {
+  require is_sound(before) and is_step(before, after, id, id, none)
+  claim if commits_nothing(before[id], after[id]) {
+    has_same_checkpoints(before, after)
+  } else {
+    commits_alone(before, after, id, after[id].committed)
+  }
+
+  if commits_nothing(before[id], after[id]) { step_keeps_checkpoints(before, after, id, id, none) }
+}
+
 pub proof fn step_keeps_harmless(
   before: [Checkpoints],
   after: [Checkpoints],
