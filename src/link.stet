@@ -24,8 +24,35 @@ pub type Link {
   // These are lost in a crash.
   acknowledged: Size = 0,
   transmitted: Size = 0,
-  inbox: Map<Size, Payload> = Map(),  // Messages that came early, or while the node was paused.
+  // Messages that came early, or while the node was paused.
+  pub readonly inbox: Map<Size, Payload> = Map(),
+  // For proofs only: every message that this end has sent or received, and hasn't undone.
+  pub readonly said: ProofOnly<List<Payload>> = proof_only([]),
+  pub readonly heard: ProofOnly<List<Payload>> = proof_only([]),
 }
+  claim @said.size == @log_start + @log.size
+  claim every at in 0..@log.size { @log[at] == @said[@log_start + at] }
+
+// Each message carries just what was sent under its number, in this generation.
+pub spec fn Link.vouches_for(self, messages: [Message]) -> Bool {
+  every message in messages {
+    if message.content is :data(number, payload) {
+      message.sender_generation == @generation and number < @said.size and @said[number] == payload
+    }
+  }
+}
+
+pub spec fn Link.sends_like(self, other: Link) -> Bool {
+  @generation == other.generation and @said == other.said
+}
+
+pub spec fn Link.receives_like(self, other: Link) -> Bool {
+  @peer_generation == other.peer_generation
+    and @heard == other.heard
+    and identical(@inbox, other.inbox)
+}
+
+pub spec fn Link.is_like(self, other: Link) -> Bool { @sends_like(other) and @receives_like(other) }
 
 pub fn Link.new() -> Link { Link {} }
 
@@ -34,17 +61,25 @@ fn Link.sent(self) -> Size { @log_start + @log.size }
 pub fn Link.is_waiting(self) -> Bool { @acknowledged < @sent() }
 
 pub fn Link.send(edit self, payload: Payload) -> List<Message> {
+  claim @said == old @said + [payload] and @generation == old @generation
+  claim @receives_like(old self) and @vouches_for(result)
+
   @log.push_back(payload)
+  @said = proof_only(@said + [payload])
   @transmit()
 }
 
 // Sends the unacknowledged messages again.
 pub fn Link.retry(edit self) -> List<Message> {
+  claim @is_like(old self) and @vouches_for(result)
+
   @transmitted = @acknowledged
   @transmit()
 }
 
 fn Link.transmit(edit self) -> List<Message> {
+  claim @is_like(old self) and @vouches_for(result)
+
   var messages = List<Message>()
   while @transmitted < min(@sent(), @acknowledged + window) {
     messages.push(@stamp(:data(@transmitted, @log[@transmitted - @log_start])))
@@ -57,6 +92,14 @@ fn Link.transmit(edit self) -> List<Message> {
 // Handles a packet from the peer, and returns the replies. The node has `received` of the peer's
 // messages, and `saved` of those are in its committed checkpoint.
 pub fn Link.handle(edit self, message: Message, received: Size, saved: Size) -> List<Message> {
+  claim @sends_like(old self) and @vouches_for(result)
+  claim @peer_generation == old @peer_generation and @heard == old @heard
+  claim every number, payload in @inbox {
+    (old @inbox).get(number) == payload
+      or (message.sender_generation == @peer_generation
+        and message.content == :data(number, payload))
+  }
+
   if message.sender_generation != @peer_generation or message.receiver_generation != @generation {
     return []
   }
@@ -77,7 +120,11 @@ pub fn Link.handle(edit self, message: Message, received: Size, saved: Size) -> 
 }
 
 // Removes and returns the message that follows the first `received`, if it has arrived.
-pub fn Link.take_next(edit self, received: Size) -> Payload? { @inbox.swap_remove(received) }
+pub fn Link.take_next(edit self, received: Size) -> Payload? {
+  payload = try @inbox.swap_remove(received)
+  @heard = proof_only(@heard + [payload])
+  payload
+}
 
 pub fn Link.ack(self, received: Size, saved: Size) -> Message { @stamp(:ack(received, saved)) }
 
@@ -91,12 +138,18 @@ pub fn Link.crash(edit self) {
   @inbox.clear()
 }
 
-// This node has gone back to a checkpoint that had sent `sent` messages, so the rest never were.
-pub fn Link.roll_back(edit self, sent: Size) {
+// This node has gone back to a checkpoint that had sent and received this many messages. The rest
+// never were.
+pub fn Link.roll_back(edit self, sent: Size, received: Size) {
   require @log_start <= sent <= @sent()
+  claim @said == (old @said)[..sent] and @generation == old @generation + 1
+  claim @heard == (old @heard)[..min(received, (old @heard).size)]
+  claim @peer_generation == old @peer_generation and identical(@inbox, old @inbox)
 
   @generation += 1
-  while @sent() > sent { _ = @log.pop_back() }
+  while @log.size > sent - @log_start { _ = @log.pop_back() }
+  @said = proof_only(@said[..sent])
+  @heard = proof_only(@heard[..min(received, @heard.size)])
   @acknowledged = min(@acknowledged, sent)
   @transmitted = @acknowledged
 }
@@ -104,6 +157,8 @@ pub fn Link.roll_back(edit self, sent: Size) {
 // The peer has gone back to a checkpoint that had received `received` messages. Replays the rest.
 pub fn Link.follow_peer(edit self, generation: Size, received: Size) -> List<Message> {
   require generation > @peer_generation and @log_start <= received <= @sent()
+  claim @sends_like(old self) and @vouches_for(result)
+  claim @peer_generation == generation and @heard == old @heard and @inbox.is_empty()
 
   @peer_generation = generation
   @inbox.clear()  // The peer sends again whichever of these it hasn't undone.
@@ -114,6 +169,8 @@ pub fn Link.follow_peer(edit self, generation: Size, received: Size) -> List<Mes
 
 // The peer never rolls back past its committed checkpoint, so it won't need these again.
 fn Link.forget_before(edit self, saved: Size) {
+  claim @is_like(old self)
+
   while @log_start < saved {
     _ = @log.pop_front() else panic("a peer saves only what was sent to it")
     @log_start += 1

@@ -37,7 +37,7 @@ test "what a peer has rolled back past is replayed from the log" {
   for payload in 70..73 { _ = sender.send(payload) }
   old_ack = receiver.ack(3, 1)
   _ = sender.handle(old_ack, 0, 0)
-  receiver.roll_back(0)
+  receiver.roll_back(0, 1)
   replays = sender.follow_peer(receiver.generation, 1)
   expect replays.map(message => message.content) == [:data(1, 71), :data(2, 72)]
 
@@ -50,7 +50,7 @@ test "an undone message isn't taken for the one that reuses its number" {
   var sender = Link(), receiver = Link()
   undone = sender.send(70)[0]
   _ = receiver.handle(undone, 0, 0)
-  sender.roll_back(0)
+  sender.roll_back(0, 0)
   _ = receiver.follow_peer(sender.generation, 0)
   _ = receiver.handle(undone, 0, 0)
   expect receiver.take_next(0) is none
@@ -62,7 +62,7 @@ test "an acknowledgment of an undone message doesn't count for the one that reus
   var sender = Link()
   _ = sender.send(70)
   late_ack = Link().ack(1, 0)
-  sender.roll_back(0)
+  sender.roll_back(0, 0)
   _ = sender.send(80)
   _ = sender.handle(late_ack, 0, 0)
   expect sender.is_waiting()

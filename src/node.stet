@@ -254,7 +254,7 @@ fn Node.roll_back(edit self, cause: Crash, parent: Parent?, edit out: Output) {
     sent = @live.sent.of(peer)
     received = @live.received.of(peer)
     edit link = @link(peer)
-    link.roll_back(sent)
+    link.roll_back(sent, received)
     notices[peer] = Notice { cause, generation: link.generation, sent, received }
   }
 
