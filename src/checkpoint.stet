@@ -84,6 +84,7 @@ pub fn Checkpoints.begin(edit self, live: State, has_space: Bool) -> Output {
   proved require steps.is_well_formed(self) and steps.covers(live.sent, @committed.sent)
   claim steps.is_own_step(old self, self) and steps.vouches_for_all(self, result.messages)
   claim if has_space { identical(steps.latest(self), live) } else { @tentative is none }
+  claim steps.saves_only(old self, self, live, result.has_committed)
   claim if has_space and steps.needs_nobody(old self, live) {
     steps.adopts(old self, self, live)
   } else {
@@ -130,6 +131,11 @@ pub fn Checkpoints.handle(
   proved require steps.is_well_formed(self)
   proved require @tentative is not none or steps.covers(live.sent, @committed.sent)
   claim steps.is_response(old self, self, from, message)
+  claim steps.saves_only(old self, self, live, result.has_committed)
+  claim if old @tentative is none and live.sent.of(from) <= (old @committed).sent.of(from) {
+    @tentative is none and not result.has_committed
+  }
+
   claim steps.vouches_for_all(self, result.messages)
 
   var out = Output {}
@@ -158,6 +164,7 @@ pub fn Checkpoints.retry(edit self) -> Output {
   proved require steps.is_well_formed(self)
   claim steps.is_own_step(old self, self) and steps.vouches_for_all(self, result.messages)
   claim steps.stays(old self, self) or steps.gives_up(old self, self)
+  claim not result.has_committed
 
   var out = Output {}
   held = @tentative else return out
@@ -180,6 +187,7 @@ pub fn Checkpoints.retry(edit self) -> Output {
 pub fn Checkpoints.crash(edit self) -> List<Event> {
   proved require steps.is_well_formed(self)
   claim steps.is_own_step(old self, self) and steps.commits_nothing(old self, self)
+  claim @tentative is none or identical(@tentative, old @tentative)
 
   if not @is_leading { return [] }
   @is_leading = false
@@ -253,7 +261,7 @@ fn Checkpoints.unsaved_receipts(self, state: State) -> Counts {
 
 fn Checkpoints.ask_dependencies(self, held: Tentative, edit out: Output) {
   proved require identical(@tentative, some(held)) and steps.vouches_for_all(self, out.messages)
-  claim steps.vouches_for_all(self, out.messages)
+  claim steps.vouches_for_all(self, out.messages) and out.has_committed == old out.has_committed
 
   for sender, count in @unsaved_receipts(held.state).by_node {
     if sender != held.round.leader { out.messages.push((sender, :request(held.round, count))) }
@@ -288,6 +296,7 @@ fn Checkpoints.decide(edit self, outcome: Outcome, edit out: Output) {
   proved require steps.is_well_formed(self) and @is_leading and out.messages.is_empty()
   proved require outcome is not :committed or @poll.is_complete()
   claim steps.is_well_formed(self) and steps.vouches_for_all(self, out.messages)
+  claim out.has_committed == (old out.has_committed or outcome is :committed)
   claim if outcome is :committed {
     steps.commits(old self, self)
   } else {

@@ -57,14 +57,31 @@ pub fn Node.is_waiting(self) -> Bool {
   @mode is not :down and (not @is_running() or @links.any((_, link) => link.is_waiting()))
 }
 
-// What a node would save is never behind what it has saved, unless a crash has wiped it out.
-spec fn Node.is_ahead(self) -> Bool {
-  @mode is :down | :restarted or steps.covers(@live.sent, steps.latest(@checkpoints).sent)
+pub spec fn Node.link_to(self, peer: NodeId) -> Link { @links.get(peer) else Link() }
+
+// Whether `state` counts all of a link's messages.
+spec fn counts_all(state: State, peer: NodeId, link: Link) -> Bool {
+  state.sent.of(peer) == link.said.size and state.received.of(peer) == link.heard.size
+}
+
+// The counts in the node's states name messages that its links remember.
+spec fn Node.has_true_counts(self) -> Bool {
+  (@mode is not :recovering(_)
+      or (@checkpoints.tentative is none and identical(@live, @checkpoints.committed)))
+    and every peer: NodeId {
+      link = @link_to(peer)
+      saved = @checkpoints.committed
+      saved.sent.of(peer) <= link.said.size
+        and saved.received.of(peer) <= link.heard.size
+        and (@contacts.has(peer) or counts_all(saved, peer, link))
+        and (@checkpoints.tentative is none or counts_all(steps.latest(@checkpoints), peer, link))
+        and (@mode is :down | :restarted or counts_all(@live, peer, link))
+    }
 }
 
 pub spec fn Node.is_well_formed(self) -> Bool {
   steps.is_well_formed(@checkpoints)
-    and @is_ahead()
+    and @has_true_counts()
     and (@mode is not :restarted or @checkpoints.tentative is not none)
 }
 
@@ -152,7 +169,7 @@ pub fn Node.handle(edit self, from: NodeId, body: Body) -> Output {
 // Does whatever had to wait during a pause, as far as it can now. Notices come before messages, so
 // that the node doesn't act on a message that it knows is undone.
 fn Node.catch_up(edit self, edit out: Output) {
-  proved require steps.is_well_formed(@checkpoints) and @is_ahead() and @vouches_for(out)
+  proved require steps.is_well_formed(@checkpoints) and @has_true_counts() and @vouches_for(out)
   claim identical(@checkpoints, old @checkpoints) and @is_well_formed() and @vouches_for(out)
 
   if @mode is :down or @checkpoints.tentative is not none { return }
@@ -176,6 +193,10 @@ fn Node.count_action(edit self, steps: u32) {
 }
 
 fn Node.send(edit self, to: NodeId, payload: Payload, edit out: Output) {
+  proved require @has_true_counts() and @is_running() and out.messages.is_empty()
+  claim @has_true_counts() and @vouches_for(out)
+  claim identical(@checkpoints, old @checkpoints) and identical(@mode, old @mode)
+
   @count_action(1)
   @contacts.add(to)
   @live.sent.set(to, @live.sent.of(to) + 1)
@@ -184,13 +205,18 @@ fn Node.send(edit self, to: NodeId, payload: Payload, edit out: Output) {
 
 fn Node.retry(edit self, edit out: Output) {
   proved require @is_well_formed() and out.messages.is_empty()
-  claim @is_ahead() and @vouches_for(out) and identical(@mode, old @mode)
+  claim @has_true_counts() and @vouches_for(out) and identical(@mode, old @mode)
   claim steps.is_own_step(old @checkpoints, @checkpoints)
   claim steps.commits_nothing(old @checkpoints, @checkpoints)
   claim (old @checkpoints).tentative is not none or @checkpoints.tentative is none
 
   @post_checkpoint(@checkpoints.retry(), edit out)
-  for peer in @links.keys() { out.post_link(peer, @link(peer).retry()) }
+  for peer in @links.keys() {
+    invariant @has_true_counts()
+
+    out.post_link(peer, @link(peer).retry())
+  }
+
   if @mode is :recovering(recovery) { out.post_rollback(recovery.pending_messages()) }
 }
 
@@ -198,6 +224,11 @@ fn Node.retry(edit self, edit out: Output) {
 fn Node.saved_from(self, peer: NodeId) -> Size { @checkpoints.committed.received.of(peer) }
 
 fn Node.handle_link(edit self, from: NodeId, message: link.Message, edit out: Output) {
+  proved require @has_true_counts() and out.messages.is_empty()
+  claim @has_true_counts() and @vouches_for(out)
+  claim identical(@checkpoints, old @checkpoints) and identical(@mode, old @mode)
+  claim @live.steps >= old @live.steps
+
   received = @live.received.of(from)
   saved = @saved_from(from)
   out.post_link(from, @link(from).handle(message, received, saved))
@@ -205,14 +236,23 @@ fn Node.handle_link(edit self, from: NodeId, message: link.Message, edit out: Ou
 }
 
 fn Node.receive_from(edit self, peer: NodeId, edit out: Output) {
+  proved require @has_true_counts()
+  claim @has_true_counts()
   claim identical(@checkpoints, old @checkpoints) and identical(@mode, old @mode)
-  claim identical(@live.sent, old @live.sent) and @live.steps >= old @live.steps
+  claim @live.steps >= old @live.steps
   claim if old @vouches_for(out) { @vouches_for(out) }
 
   if not @is_running() { return }
   before = @live.received.of(peer)
   var received = before
   while @link(peer).take_next(received) is some(payload) {
+    invariant every other: NodeId {
+      other == peer or identical(@link_to(other), (old self).link_to(other))
+    }
+
+    invariant @link_to(peer).sends_like((old self).link_to(peer))
+    invariant @link_to(peer).heard.size == received >= before
+
     received += 1
     out.events.push(:received(peer, payload))
   }
@@ -228,12 +268,20 @@ fn Node.receive_from(edit self, peer: NodeId, edit out: Output) {
 fn Node.last_crash(self) -> Crash { Crash { node: @checkpoints.id, number: @crashes } }
 
 fn Node.crash(edit self, edit out: Output) {
-  proved require steps.is_well_formed(@checkpoints)
+  proved require @is_well_formed() and out.messages.is_empty()
+  claim @is_well_formed() and out.messages.is_empty() and @mode is :down
+  claim steps.is_own_step(old @checkpoints, @checkpoints)
+  claim steps.commits_nothing(old @checkpoints, @checkpoints)
 
   @crashes += 1
   out.events.push(:crashed(@last_crash()))
   for event in @checkpoints.crash() { out.events.push(:checkpoint(event)) }
   for _, edit link in @links { link.crash() }
+  prove every peer: NodeId {
+    @link_to(peer).said == (old self).link_to(peer).said
+      and @link_to(peer).heard == (old self).link_to(peer).heard
+  }
+
   @live = @checkpoints.committed
   @held_notices.clear()
   @mode = :down
@@ -243,6 +291,8 @@ fn Node.crash(edit self, edit out: Output) {
 fn Node.roll_back(edit self, cause: Crash, parent: Parent?, edit out: Output) {
   // A node never restores a checkpoint while it's in doubt about a newer one.
   proved require @checkpoints.tentative is none
+  proved require @has_true_counts()
+  claim @has_true_counts()
   claim identical(@live, @checkpoints.committed) and @mode is :recovering(_)
   claim identical(@checkpoints, old @checkpoints)
   claim if old @vouches_for(out) { @vouches_for(out) }
@@ -250,7 +300,16 @@ fn Node.roll_back(edit self, cause: Crash, parent: Parent?, edit out: Output) {
   @live = @checkpoints.committed
   out.events.push(:rolled_back(cause, @live))
   var notices = Map<NodeId, Notice>()
-  for peer in @contacts.keys() {
+  contacts = @contacts
+  for peer in contacts {
+    invariant every other: NodeId {
+      if @contacts.has(other) and not _rest.has(other) {
+        counts_all(@live, other, @link_to(other))
+      } else {
+        identical(@link_to(other), (old self).link_to(other))
+      }
+    }
+
     sent = @live.sent.of(peer)
     received = @live.received.of(peer)
     edit link = @link(peer)
@@ -264,6 +323,8 @@ fn Node.roll_back(edit self, cause: Crash, parent: Parent?, edit out: Output) {
 }
 
 fn Node.handle_notice(edit self, from: NodeId, notice: Notice, edit out: Output) {
+  proved require @has_true_counts()
+  claim @has_true_counts()
   claim identical(@checkpoints, old @checkpoints)
   claim if old @vouches_for(out) { @vouches_for(out) }
   claim (identical(@live, old @live) and identical(@mode, old @mode))
@@ -309,6 +370,7 @@ fn Node.handle_reply(edit self, from: NodeId, generation: Size, is_paused: Bool,
 fn Node.post_checkpoint(edit self, output: checkpoint.Output, edit out: Output) {
   proved require out.messages.is_empty() and steps.vouches_for_all(@checkpoints, output.messages)
   claim @vouches_for(out) and identical(self, Node { ..old self, contacts: @contacts })
+  claim output.has_committed or identical(@contacts, old @contacts)
 
   if output.has_committed { @contacts.clear() }
   out.messages.append(output.messages.map(((to, message)) => (to, Body.checkpoint(message))))

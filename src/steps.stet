@@ -146,6 +146,16 @@ pub spec fn commits(a: Checkpoints, b: Checkpoints) -> Bool {
     }
 }
 
+// It keeps the tentative checkpoint that it held, or else saves `live`. Only that can be committed.
+pub spec fn saves_only(a: Checkpoints, b: Checkpoints, live: State, has_committed: Bool) -> Bool {
+  saved = if a.tentative is some(held) { held.state } else { live }
+  if has_committed {
+    b.tentative is none and identical(b.committed, saved)
+  } else {
+    identical(b.committed, a.committed) and (b.tentative is none or identical(latest(b), saved))
+  }
+}
+
 // A step that no message causes.
 pub spec fn is_own_step(a: Checkpoints, b: Checkpoints) -> Bool {
   b.id == a.id
