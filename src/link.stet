@@ -54,6 +54,15 @@ pub spec fn Link.receives_like(self, other: Link) -> Bool {
 
 pub spec fn Link.is_like(self, other: Link) -> Bool { @sends_like(other) and @receives_like(other) }
 
+pub spec fn Link.is_rolled_back(self, before: Link, sent: Size, received: Size) -> Bool {
+  sent <= before.said.size
+    and @said == before.said[..sent]
+    and @heard == before.heard[..min(received, before.heard.size)]
+    and @generation == before.generation + 1
+    and @peer_generation == before.peer_generation
+    and identical(@inbox, before.inbox)
+}
+
 pub fn Link.new() -> Link { Link {} }
 
 fn Link.sent(self) -> Size { @log_start + @log.size }
@@ -121,6 +130,11 @@ pub fn Link.handle(edit self, message: Message, received: Size, saved: Size) -> 
 
 // Removes and returns the message that follows the first `received`, if it has arrived.
 pub fn Link.take_next(edit self, received: Size) -> Payload? {
+  claim result == (old @inbox).get(received)
+  claim @heard == if result is some(payload) { old @heard + [payload] } else { old @heard }
+  claim every number, payload in @inbox { (old @inbox).get(number) == payload }
+  claim @sends_like(old self) and @peer_generation == old @peer_generation
+
   payload = try @inbox.swap_remove(received)
   @heard = proof_only(@heard + [payload])
   payload
@@ -142,9 +156,7 @@ pub fn Link.crash(edit self) {
 // never were.
 pub fn Link.roll_back(edit self, sent: Size, received: Size) {
   require @log_start <= sent <= @sent()
-  claim @said == (old @said)[..sent] and @generation == old @generation + 1
-  claim @heard == (old @heard)[..min(received, (old @heard).size)]
-  claim @peer_generation == old @peer_generation and identical(@inbox, old @inbox)
+  claim @is_rolled_back(old self, sent, received)
 
   @generation += 1
   while @log.size > sent - @log_start { _ = @log.pop_back() }

@@ -1,10 +1,13 @@
 // The rules that each node follows. A node sees only its own state and the inputs that it's given,
 // and answers with packets to send. It has no clock, and no view of the others.
 import ./checkpoint { Checkpoints }
+import ./ends { End }
 import ./link { Link, Payload }
 import ./rollback { Crash, Notice, Parent, Recovery }
 import ./state { NodeId, State }
 import ./steps
+
+part node_terms, proofs/node
 
 pub type Body = link(link.Message) | checkpoint(checkpoint.Message) | rollback(rollback.Message)
 
@@ -57,49 +60,17 @@ pub fn Node.is_waiting(self) -> Bool {
   @mode is not :down and (not @is_running() or @links.any((_, link) => link.is_waiting()))
 }
 
-pub spec fn Node.link_to(self, peer: NodeId) -> Link { @links.get(peer) else Link() }
-
-// Whether `state` counts all of a link's messages.
-spec fn counts_all(state: State, peer: NodeId, link: Link) -> Bool {
-  state.sent.of(peer) == link.said.size and state.received.of(peer) == link.heard.size
-}
-
-// The counts in the node's states name messages that its links remember.
-spec fn Node.has_true_counts(self) -> Bool {
-  (@mode is not :recovering(_)
-      or (@checkpoints.tentative is none and identical(@live, @checkpoints.committed)))
-    and every peer: NodeId {
-      link = @link_to(peer)
-      saved = @checkpoints.committed
-      saved.sent.of(peer) <= link.said.size
-        and saved.received.of(peer) <= link.heard.size
-        and (@contacts.has(peer) or counts_all(saved, peer, link))
-        and (@checkpoints.tentative is none or counts_all(steps.latest(@checkpoints), peer, link))
-        and (@mode is :down | :restarted or counts_all(@live, peer, link))
-    }
-}
-
-pub spec fn Node.is_well_formed(self) -> Bool {
-  steps.is_well_formed(@checkpoints)
-    and @has_true_counts()
-    and (@mode is not :restarted or @checkpoints.tentative is not none)
-}
-
-pub spec fn Node.vouches_for(self, out: Output) -> Bool {
-  every (to, body) in out.messages {
-    if body is :checkpoint(message) { steps.vouches(@checkpoints, to, message) }
-  }
-}
-
-pub spec fn Node.can_commit_alone(self) -> Bool {
-  @has_space and steps.needs_nobody(@checkpoints, @live)
-}
-
 pub fn Node.apply(edit self, input: Input) -> Output {
   require @is_running() or input is not :work(_) | :send(_, _) | :begin_checkpoint
   proved require @is_well_formed()
   claim @is_well_formed() and @vouches_for(result)
   claim steps.is_own_step(old @checkpoints, @checkpoints)
+  claim if input is :send(to, payload) {
+    (old self).sends(self, to, payload)
+  } else {
+    (old self).responds(self, 0, none)
+  }
+
   claim if input is :begin_checkpoint and (old self).can_commit_alone() {
     steps.adopts(old @checkpoints, @checkpoints, old @live)
   } else {
@@ -118,7 +89,13 @@ pub fn Node.apply(edit self, input: Input) -> Output {
     :restart => if @mode is :down { @mode = :restarted }
   }
 
-  if not was_running { @catch_up(edit out) }
+  spec midway = self
+  prove input is :send(_, _) or (old self).responds(midway, 0, none)
+  if not was_running {
+    @catch_up(edit out)
+    proof responses_add_up(old self, midway, self, 0, none, 0, none)
+  }
+
   out
 }
 
@@ -135,6 +112,7 @@ spec fn Node.is_concerned_by(self, from: NodeId, body: Body) -> Bool {
 pub fn Node.handle(edit self, from: NodeId, body: Body) -> Output {
   proved require @is_well_formed()
   claim @is_well_formed() and @vouches_for(result)
+  claim (old self).responds(self, from, body)
   claim if body is :checkpoint(message) {
     steps.is_response(old @checkpoints, @checkpoints, from, message)
   } else {
@@ -162,19 +140,34 @@ pub fn Node.handle(edit self, from: NodeId, body: Body) -> Output {
     }
   }
 
-  if not was_running { @catch_up(edit out) }
+  spec midway = self
+  prove (old self).responds(midway, from, body)
+  if not was_running {
+    @catch_up(edit out)
+    proof responses_add_up(old self, midway, self, from, body, 0, none)
+  }
+
   out
 }
 
 // Does whatever had to wait during a pause, as far as it can now. Notices come before messages, so
 // that the node doesn't act on a message that it knows is undone.
 fn Node.catch_up(edit self, edit out: Output) {
-  proved require steps.is_well_formed(@checkpoints) and @has_true_counts() and @vouches_for(out)
+  proved require steps.is_well_formed(@checkpoints) and @is_in_order() and @vouches_for(out)
   claim identical(@checkpoints, old @checkpoints) and @is_well_formed() and @vouches_for(out)
+  claim (old self).responds(self, 0, none)
 
   if @mode is :down or @checkpoints.tentative is not none { return }
   if @mode is :restarted { @roll_back(@last_crash(), none, edit out) }
-  for from, notice in replace(edit @held_notices, Map()) { @handle_notice(from, notice, edit out) }
+  held = replace(edit @held_notices, Map())
+  for from, notice in held {
+    invariant @is_in_order() and @vouches_for(out) and (old self).responds(self, 0, none)
+
+    spec before = self
+    @handle_notice(from, notice, edit out)
+    proof responses_add_up(old self, before, self, 0, none, from, :rollback(:notice(notice)))
+  }
+
   if @mode is :recovering(recovery) {
     if not recovery.is_over() { return }
     out.post_rollback(recovery.resumes())
@@ -182,7 +175,13 @@ fn Node.catch_up(edit self, edit out: Output) {
     @mode = :normal
   }
 
-  for peer in @links.keys() { @receive_from(peer, edit out) }
+  for peer in @links.keys() {
+    invariant @is_in_order() and @vouches_for(out) and (old self).responds(self, 0, none)
+
+    spec before = self
+    @receive_from(peer, edit out)
+    proof responses_add_up(old self, before, self, 0, none, 0, none)
+  }
 }
 
 fn Node.link(edit self, peer: NodeId) -> edit Link { @links.get_or_insert(peer, Link()) }
@@ -193,8 +192,8 @@ fn Node.count_action(edit self, steps: u32) {
 }
 
 fn Node.send(edit self, to: NodeId, payload: Payload, edit out: Output) {
-  proved require @has_true_counts() and @is_running() and out.messages.is_empty()
-  claim @has_true_counts() and @vouches_for(out)
+  proved require @is_in_order() and @is_running() and out.messages.is_empty()
+  claim @is_in_order() and @vouches_for(out) and (old self).sends(self, to, payload)
   claim identical(@checkpoints, old @checkpoints) and identical(@mode, old @mode)
 
   @count_action(1)
@@ -205,14 +204,16 @@ fn Node.send(edit self, to: NodeId, payload: Payload, edit out: Output) {
 
 fn Node.retry(edit self, edit out: Output) {
   proved require @is_well_formed() and out.messages.is_empty()
-  claim @has_true_counts() and @vouches_for(out) and identical(@mode, old @mode)
+  claim @is_in_order() and @vouches_for(out) and identical(@mode, old @mode)
   claim steps.is_own_step(old @checkpoints, @checkpoints)
   claim steps.commits_nothing(old @checkpoints, @checkpoints)
   claim (old @checkpoints).tentative is not none or @checkpoints.tentative is none
+  claim (old self).responds(self, 0, none)
 
   @post_checkpoint(@checkpoints.retry(), edit out)
+  spec polled = self
   for peer in @links.keys() {
-    invariant @has_true_counts()
+    invariant @is_in_order() and @vouches_for(out) and @has_same_ends(polled)
 
     out.post_link(peer, @link(peer).retry())
   }
@@ -224,23 +225,24 @@ fn Node.retry(edit self, edit out: Output) {
 fn Node.saved_from(self, peer: NodeId) -> Size { @checkpoints.committed.received.of(peer) }
 
 fn Node.handle_link(edit self, from: NodeId, message: link.Message, edit out: Output) {
-  proved require @has_true_counts() and out.messages.is_empty()
-  claim @has_true_counts() and @vouches_for(out)
+  proved require @is_in_order() and out.messages.is_empty()
+  claim @is_in_order() and @vouches_for(out)
   claim identical(@checkpoints, old @checkpoints) and identical(@mode, old @mode)
-  claim @live.steps >= old @live.steps
+  claim @live.steps >= old @live.steps and (old self).responds(self, from, :link(message))
 
   received = @live.received.of(from)
   saved = @saved_from(from)
   out.post_link(from, @link(from).handle(message, received, saved))
+  spec midway = self
   @receive_from(from, edit out)
+  proof responses_add_up(old self, midway, self, from, :link(message), 0, none)
 }
 
 fn Node.receive_from(edit self, peer: NodeId, edit out: Output) {
-  proved require @has_true_counts()
-  claim @has_true_counts()
+  proved require @is_in_order() and @vouches_for(out)
+  claim @is_in_order() and @vouches_for(out) and (old self).responds(self, 0, none)
   claim identical(@checkpoints, old @checkpoints) and identical(@mode, old @mode)
   claim @live.steps >= old @live.steps
-  claim if old @vouches_for(out) { @vouches_for(out) }
 
   if not @is_running() { return }
   before = @live.received.of(peer)
@@ -252,6 +254,7 @@ fn Node.receive_from(edit self, peer: NodeId, edit out: Output) {
 
     invariant @link_to(peer).sends_like((old self).link_to(peer))
     invariant @link_to(peer).heard.size == received >= before
+    invariant ends.responds((old self).end(peer), @end(peer), none)
 
     received += 1
     out.events.push(:received(peer, payload))
@@ -270,6 +273,7 @@ fn Node.last_crash(self) -> Crash { Crash { node: @checkpoints.id, number: @cras
 fn Node.crash(edit self, edit out: Output) {
   proved require @is_well_formed() and out.messages.is_empty()
   claim @is_well_formed() and out.messages.is_empty() and @mode is :down
+  claim (old self).responds(self, 0, none)
   claim steps.is_own_step(old @checkpoints, @checkpoints)
   claim steps.commits_nothing(old @checkpoints, @checkpoints)
 
@@ -278,8 +282,10 @@ fn Node.crash(edit self, edit out: Output) {
   for event in @checkpoints.crash() { out.events.push(:checkpoint(event)) }
   for _, edit link in @links { link.crash() }
   prove every peer: NodeId {
-    @link_to(peer).said == (old self).link_to(peer).said
+    @link_to(peer).sends_like((old self).link_to(peer))
       and @link_to(peer).heard == (old self).link_to(peer).heard
+      and @link_to(peer).peer_generation == (old self).link_to(peer).peer_generation
+      and @link_to(peer).inbox.is_empty()
   }
 
   @live = @checkpoints.committed
@@ -291,11 +297,15 @@ fn Node.crash(edit self, edit out: Output) {
 fn Node.roll_back(edit self, cause: Crash, parent: Parent?, edit out: Output) {
   // A node never restores a checkpoint while it's in doubt about a newer one.
   proved require @checkpoints.tentative is none
-  proved require @has_true_counts()
-  claim @has_true_counts()
-  claim identical(@live, @checkpoints.committed) and @mode is :recovering(_)
-  claim identical(@checkpoints, old @checkpoints)
-  claim if old @vouches_for(out) { @vouches_for(out) }
+  proved require @has_true_counts() and @vouches_for(out)
+  claim identical(@live, @checkpoints.committed)
+  claim @mode is :recovering(recovery) and recovery.parent == parent
+  claim identical(@checkpoints, old @checkpoints) and identical(@held_notices, old @held_notices)
+  claim @has_true_counts() and @has_true_notices() and @nearly_vouches_for(out, parent)
+  claim (old self).responds(self, 0, none)
+  claim every peer: NodeId {
+    @link_to(peer).peer_generation == (old self).link_to(peer).peer_generation
+  }
 
   @live = @checkpoints.committed
   out.events.push(:rolled_back(cause, @live))
@@ -304,9 +314,16 @@ fn Node.roll_back(edit self, cause: Crash, parent: Parent?, edit out: Output) {
   for peer in contacts {
     invariant every other: NodeId {
       if @contacts.has(other) and not _rest.has(other) {
-        counts_all(@live, other, @link_to(other))
+        @link_to(other).is_rolled_back(
+          (old self).link_to(other),
+          @live.sent.of(other),
+          @live.received.of(other),
+        )
+          and notices.get(other) is some(notice)
+          and notice.generation == @link_to(other).generation
+          and notice.sent == @live.sent.of(other)
       } else {
-        identical(@link_to(other), (old self).link_to(other))
+        identical(@link_to(other), (old self).link_to(other)) and not notices.has(other)
       }
     }
 
@@ -323,10 +340,11 @@ fn Node.roll_back(edit self, cause: Crash, parent: Parent?, edit out: Output) {
 }
 
 fn Node.handle_notice(edit self, from: NodeId, notice: Notice, edit out: Output) {
-  proved require @has_true_counts()
-  claim @has_true_counts()
-  claim identical(@checkpoints, old @checkpoints)
-  claim if old @vouches_for(out) { @vouches_for(out) }
+  proved require @is_in_order() and @vouches_for(out)
+  proved require @mode is not :down
+    and (@mode is not :restarted or @checkpoints.tentative is not none)
+  claim @is_in_order() and @vouches_for(out) and identical(@checkpoints, old @checkpoints)
+  claim (old self).responds(self, from, :rollback(:notice(notice)))
   claim (identical(@live, old @live) and identical(@mode, old @mode))
     or (old @live.received.of(from) > notice.sent
       and @checkpoints.tentative is none
@@ -358,6 +376,11 @@ fn Node.hold_notice(edit self, from: NodeId, notice: Notice) {
 }
 
 fn Node.handle_reply(edit self, from: NodeId, generation: Size, is_paused: Bool, edit out: Output) {
+  proved require @is_well_formed() and out.messages.is_empty()
+  claim @is_well_formed() and @vouches_for(out) and identical(@checkpoints, old @checkpoints)
+  claim (old self).responds(self, from, :rollback(:reply(generation, is_paused)))
+  claim identical(@live, old @live) and @is_running() == old @is_running()
+
   if edit @mode is :recovering(recovery) and recovery.has_sent(from, generation) {
     messages = recovery.record_reply(from, is_paused)
     out.post_rollback(messages)

@@ -26,11 +26,20 @@ pub data Parent { node: NodeId, generation: Size }
 
 // A node has one of these from when it rolls back until it resumes.
 pub type Recovery {
-  parent: Parent?,  // The node that crashed has none.
-  notices: Map<NodeId, Notice>,
-  unanswered: Set<NodeId>,
+  pub readonly parent: Parent?,  // The node that crashed has none.
+  pub readonly notices: Map<NodeId, Notice>,
+  pub readonly unanswered: Set<NodeId>,
   children: Set<NodeId> = Set(),
   is_released: Bool = false,
+}
+
+// Whether this is one of its notices, or the reply to its parent's.
+pub spec fn Recovery.owes(self, to: NodeId, message: Message) -> Bool {
+  match message {
+    :notice(notice) => @notices.get(to) == notice
+    :reply(generation, _) => @was_caused_by(to, generation)
+    :resume(_) => false
+  }
 }
 
 pub fn Recovery.new(parent: Parent?, notices: Map<NodeId, Notice>) -> Recovery {
@@ -39,6 +48,8 @@ pub fn Recovery.new(parent: Parent?, notices: Map<NodeId, Notice>) -> Recovery {
 
 // What to send at first, and again at each retry.
 pub fn Recovery.pending_messages(self) -> List<(NodeId, Message)> {
+  claim every (to, message) in result { @owes(to, message) }
+
   if @unanswered.is_empty() and @parent is some(parent) {
     return [(parent.node, :reply(parent.generation, true))]
   }
@@ -56,6 +67,12 @@ pub fn Recovery.has_sent(self, peer: NodeId, generation: Size) -> Bool {
 
 // Takes a reply to one of this recovery's notices, and returns what to send because of it.
 pub fn Recovery.record_reply(edit self, peer: NodeId, is_paused: Bool) -> List<(NodeId, Message)> {
+  claim every (to, message) in result { @owes(to, message) }
+  claim @parent == old @parent and identical(@notices, old @notices)
+  claim every other: NodeId {
+    @unanswered.has(other) == (other != peer and (old @unanswered).has(other))
+  }
+
   if is_paused { @children.add(peer) }
   if not @unanswered.has(peer) { return [] }
   _ = @unanswered.swap_remove(peer)
