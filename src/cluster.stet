@@ -1,7 +1,9 @@
 // The nodes, and the packets on their way between them. Whoever drives a Cluster decides what
 // happens next, and may deliver a packet late, many times or never, but can't make one up.
+import ./agreement
 import ./checkpoint { Checkpoints }
 import ./consistency
+import ./link { Payload }
 import ./node { Body, Event, Input, Node, Output }
 import ./state { NodeId }
 
@@ -22,10 +24,40 @@ pub type Cluster {
 }
   // Rule 1: the committed checkpoints never show a message as received that was not yet sent.
   claim consistency.is_consistent(checkpoints_of(@nodes))
+  // They're the very same messages, too, and not undone ones whose numbers were used again.
+  claim every sender in 0..@nodes.size {
+    every receiver in 0..@nodes.size {
+      saved_receipts(@nodes, receiver, sender).is_prefix_of(saved_sends(@nodes, sender, receiver))
+    }
+  }
+
   // These are what keep that true.
   claim consistency.is_sound(checkpoints_of(@nodes))
   claim every node in @nodes { node.is_well_formed() }
   claim are_harmless(checkpoints_of(@nodes), @packets)
+  claim agreement.all_agree(@nodes) and mislead_no_link(@nodes, @packets)
+
+// The messages to `peer` that are in a node's committed checkpoint, in order.
+spec fn saved_sends(nodes: [Node], id: NodeId, peer: NodeId) -> [Payload] {
+  require id < nodes.size
+
+  count = consistency.committed_of(checkpoints_of(nodes), id).sent.of(peer)
+  nodes[id].link_to(peer).said.first_items(count)
+}
+
+// The same for the messages from `peer`.
+spec fn saved_receipts(nodes: [Node], id: NodeId, peer: NodeId) -> [Payload] {
+  require id < nodes.size
+
+  count = consistency.committed_of(checkpoints_of(nodes), id).received.of(peer)
+  nodes[id].link_to(peer).heard.first_items(count)
+}
+
+spec fn mislead_no_link(nodes: [Node], packets: Map<Ticket, Packet>) -> Bool {
+  every _, packet in packets {
+    agreement.is_harmless_among(nodes, packet.from, packet.to, packet.body)
+  }
+}
 
 spec fn checkpoints_of(nodes: [Node]) -> [Checkpoints] { nodes.map(node => node.checkpoints) }
 
@@ -59,6 +91,7 @@ pub fn Cluster.apply(edit self, id: NodeId, input: Input) -> Reaction {
   output = @nodes[id].apply(input)
   proof step_keeps_rules(before, checkpoints_of(@nodes), @packets, id, id, none)
   proof consistency.own_step_keeps_others(before, checkpoints_of(@nodes), id)
+  proof step_keeps_messages(old @nodes, @nodes, @packets, id, id, none)
 
   @post(id, output)
 }
@@ -81,6 +114,7 @@ pub fn Cluster.deliver(edit self, ticket: Ticket) -> Reaction {
   spec heard: checkpoint.Message? = if packet.body is :checkpoint(message) { message } else { none }
   output = @nodes[packet.to].handle(packet.from, packet.body)
   proof step_keeps_rules(before, checkpoints_of(@nodes), @packets, packet.to, packet.from, heard)
+  proof step_keeps_messages(old @nodes, @nodes, @packets, packet.to, packet.from, packet.body)
   proof {
     if heard is some(message) {
       consistency.response_is_all_or_nothing(

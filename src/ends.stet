@@ -102,6 +102,10 @@ pub spec fn sends(a: End, b: End, payload: Payload) -> Bool {
   not a.is_frozen and identical(b, End { ..a, said: a.said + [payload] })
 }
 
+pub spec fn moves(a: End, b: End, body: Body?) -> Bool {
+  responds(a, b, body) or (b.said.last() is some(payload) and sends(a, b, payload))
+}
+
 // After a step, the node may go on to act on the notice that it held, and on what's in its inbox.
 pub proof fn responses_add_up(a: End, b: End, c: End, body: Body?, later: Body?) {
   require responds(a, b, body) and responds(b, c, later)

@@ -25,3 +25,62 @@ proof fn step_keeps_rules(
     }
   }
 }
+
+// Whichever checkpoint counts as committed, the node's links remember all of its messages.
+proof fn counts_fit(nodes: [Node], id: NodeId, peer: NodeId) {
+  require id < nodes.size and nodes[id].is_well_formed()
+
+  spec end = nodes[id].end(peer)
+  spec saved = consistency.committed_of(checkpoints_of(nodes), id)
+  claim end.is_well_formed()
+  claim end.saved_said <= saved.sent.of(peer) <= end.said.size
+  claim end.saved_heard <= saved.received.of(peer) <= end.heard.size
+}
+
+proof fn step_keeps_messages(
+  before: [Node],
+  after: [Node],
+  packets: Map<Ticket, Packet>,
+  id: NodeId,
+  from: NodeId,
+  body: Body?,
+) {
+  require agreement.all_agree(before) and mislead_no_link(before, packets)
+  require agreement.is_step(before, after, id, from, body)
+  require consistency.is_consistent(checkpoints_of(after))
+  require every node in after { node.is_well_formed() }
+  claim agreement.all_agree(after) and mislead_no_link(after, packets)
+  claim every sender in 0..after.size {
+    every receiver in 0..after.size {
+      saved_receipts(after, receiver, sender).is_prefix_of(saved_sends(after, sender, receiver))
+    }
+  }
+
+  prove every sender in 0..after.size {
+    every receiver in 0..after.size {
+      after[sender].end(receiver).is_well_formed()
+        and after[receiver].end(sender).saved_heard <= after[sender].end(receiver).said.size
+    }
+  } by {
+    counts_fit(after, sender, receiver)
+    counts_fit(after, receiver, sender)
+  }
+
+  agreement.step_keeps_agreement(before, after, id, from, body)
+  prove every _, packet in packets {
+    agreement.is_harmless_among(after, packet.from, packet.to, packet.body)
+  } by {
+    agreement.step_keeps_harmless(
+      before, after, id, from, body, packet.from, packet.to, packet.body,
+    )
+  }
+
+  prove every sender in 0..after.size {
+    every receiver in 0..after.size {
+      saved_receipts(after, receiver, sender).is_prefix_of(saved_sends(after, sender, receiver))
+    }
+  } by {
+    counts_fit(after, sender, receiver)
+    counts_fit(after, receiver, sender)
+  }
+}
