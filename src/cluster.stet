@@ -6,6 +6,7 @@ import ./consistency
 import ./link { Payload }
 import ./node { Body, Event, Input, Node, Output }
 import ./state { NodeId }
+import ./steps
 
 part proofs/cluster
 
@@ -31,6 +32,15 @@ pub type Cluster {
     }
   }
 
+  // Rule 5: what a running node has sent is received once and in order, as far as it's received.
+  claim every sender in 0..@nodes.size {
+    every receiver in 0..@nodes.size {
+      if @nodes[sender].is_running() {
+        @nodes[receiver].link_to(sender).heard.is_prefix_of(@nodes[sender].link_to(receiver).said)
+      }
+    }
+  }
+
   // These are what keep that true.
   claim consistency.is_sound(checkpoints_of(@nodes))
   claim every node in @nodes { node.is_well_formed() }
@@ -51,6 +61,16 @@ spec fn saved_receipts(nodes: [Node], id: NodeId, peer: NodeId) -> [Payload] {
 
   count = consistency.committed_of(checkpoints_of(nodes), id).received.of(peer)
   nodes[id].link_to(peer).heard.first_items(count)
+}
+
+// Every message that was in a committed checkpoint is still in that node's committed checkpoint.
+spec fn keeps_saved_messages(before: [Node], after: [Node]) -> Bool {
+  after.size == before.size and every id in 0..before.size {
+    every peer: NodeId {
+      saved_sends(before, id, peer).is_prefix_of(saved_sends(after, id, peer))
+        and saved_receipts(before, id, peer).is_prefix_of(saved_receipts(after, id, peer))
+    }
+  }
 }
 
 spec fn mislead_no_link(nodes: [Node], packets: Map<Ticket, Packet>) -> Bool {
@@ -87,11 +107,14 @@ pub fn Cluster.apply(edit self, id: NodeId, input: Input) -> Reaction {
     consistency.has_same_checkpoints(checkpoints_of(old @nodes), checkpoints_of(@nodes))
   }
 
+  claim keeps_saved_messages(old @nodes, @nodes)
+
   spec before = checkpoints_of(@nodes)
   output = @nodes[id].apply(input)
   proof step_keeps_rules(before, checkpoints_of(@nodes), @packets, id, id, none)
   proof consistency.own_step_keeps_others(before, checkpoints_of(@nodes), id)
   proof step_keeps_messages(old @nodes, @nodes, @packets, id, id, none)
+  proof step_keeps_saved(old @nodes, @nodes, id, id, none)
 
   @post(id, output)
 }
@@ -108,6 +131,7 @@ pub fn Cluster.deliver(edit self, ticket: Ticket) -> Reaction {
         checkpoints_of(@nodes),
         answer.to,
       ))
+  claim keeps_saved_messages(old @nodes, @nodes)
 
   packet = @packets.get(ticket) else panic("a ticket isn't used after it's dropped")
   spec before = checkpoints_of(@nodes)
@@ -126,6 +150,8 @@ pub fn Cluster.deliver(edit self, ticket: Ticket) -> Reaction {
       )
     }
   }
+
+  proof step_keeps_saved(old @nodes, @nodes, packet.to, packet.from, packet.body)
 
   @post(packet.to, output)
 }

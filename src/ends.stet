@@ -13,6 +13,7 @@ pub spec data End {
   peer_generation: Int,
   heard: List<Payload>,
   saved_heard: Int,
+  latest_heard: Size,  // The same for its tentative checkpoint, if it has one.
   inbox: Map<Size, Payload>,
   held: Notice?,
 }
@@ -86,6 +87,7 @@ spec fn may_hear(a: End, b: End, body: Body?) -> Bool {
     and (every number, payload in b.inbox {
       a.inbox.get(number) == payload or a.accepts(body, number, payload)
     })
+    and a.heard.first_items(b.latest_heard).is_prefix_of(b.heard)
     and (b.held is none or b.held == a.held or b.held == notice_in(body))
     and b.peer_generation >= a.peer_generation
     and (b.peer_generation == a.peer_generation
@@ -110,6 +112,7 @@ pub spec fn moves(a: End, b: End, body: Body?) -> Bool {
 pub proof fn responses_add_up(a: End, b: End, c: End, body: Body?, later: Body?) {
   require responds(a, b, body) and responds(b, c, later)
   require c.saved_said == b.saved_said and c.saved_heard == b.saved_heard
+  require c.latest_heard == b.latest_heard
   require later is none or (notice_in(later) is not none and notice_in(later) == a.held)
   claim responds(a, c, body)
 }

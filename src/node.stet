@@ -244,6 +244,9 @@ fn Node.receive_from(edit self, peer: NodeId, edit out: Output) {
   claim identical(@checkpoints, old @checkpoints) and identical(@mode, old @mode)
   claim @live.steps >= old @live.steps
 
+  // Rule 5: it reports just the messages that its link has heard, in that order.
+  claim (old self).reports_receipts(self, peer, old out, out)
+
   if not @is_running() { return }
   before = @live.received.of(peer)
   var received = before
@@ -254,6 +257,7 @@ fn Node.receive_from(edit self, peer: NodeId, edit out: Output) {
 
     invariant @link_to(peer).sends_like((old self).link_to(peer))
     invariant @link_to(peer).heard.size == received >= before
+    invariant (old self).reports_receipts(self, peer, old out, out)
     invariant ends.responds((old self).end(peer), @end(peer), none)
 
     received += 1

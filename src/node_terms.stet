@@ -44,6 +44,7 @@ pub spec fn Node.end(self, peer: NodeId) -> End {
     peer_generation: link.peer_generation,
     heard: link.heard,
     saved_heard: @checkpoints.committed.received.of(peer),
+    latest_heard: steps.latest(@checkpoints).received.of(peer),
     inbox: link.inbox,
     held: @held_notices.get(peer),
   }
@@ -98,6 +99,25 @@ spec fn Node.vouches(self, to: NodeId, body: Body) -> Bool {
 
 pub spec fn Node.vouches_for(self, out: Output) -> Bool {
   every (to, body) in out.messages { @vouches(to, body) }
+}
+
+// `out` has gained an event for each message that `after` has heard from the peer since.
+spec fn Node.reports_receipts(
+  self,
+  after: Node,
+  peer: NodeId,
+  earlier: Output,
+  out: Output,
+) -> Bool {
+  known = @link_to(peer).heard
+  heard = after.link_to(peer).heard
+  known.is_prefix_of(heard)
+    and out.events.size == earlier.events.size + heard.size - known.size
+    and every at in earlier.events.size..out.events.size {
+      out.events[at] is :received(from, payload)
+        and from == peer
+        and payload == heard[at - earlier.events.size + known.size]
+    }
 }
 
 // The reply to a parent's notice isn't true until the node has followed that notice.

@@ -34,7 +34,7 @@ proof fn counts_fit(nodes: [Node], id: NodeId, peer: NodeId) {
   spec saved = consistency.committed_of(checkpoints_of(nodes), id)
   claim end.is_well_formed()
   claim end.saved_said <= saved.sent.of(peer) <= end.said.size
-  claim end.saved_heard <= saved.received.of(peer) <= end.heard.size
+  claim end.saved_heard <= saved.received.of(peer) <= end.latest_heard <= end.heard.size
 }
 
 proof fn step_keeps_messages(
@@ -54,6 +54,17 @@ proof fn step_keeps_messages(
     every receiver in 0..after.size {
       saved_receipts(after, receiver, sender).is_prefix_of(saved_sends(after, sender, receiver))
     }
+  }
+
+  claim every sender in 0..after.size {
+    every receiver in 0..after.size {
+      if after[sender].is_running() {
+        after[receiver].link_to(sender).heard.is_prefix_of(after[sender].link_to(receiver).said)
+      }
+    }
+  } by {
+    prove agreement.agree(after[sender].end(receiver), after[receiver].end(sender))
+    agreement.heard_was_said(after[sender].end(receiver), after[receiver].end(sender))
   }
 
   prove every sender in 0..after.size {
@@ -82,5 +93,30 @@ proof fn step_keeps_messages(
   } by {
     counts_fit(after, sender, receiver)
     counts_fit(after, receiver, sender)
+  }
+}
+
+proof fn step_keeps_saved(before: [Node], after: [Node], id: NodeId, from: NodeId, body: Body?) {
+  require agreement.is_step(before, after, id, from, body)
+  require every node in before { node.is_well_formed() }
+  require every node in after { node.is_well_formed() }
+  require every node in 0..before.size {
+    earlier = consistency.committed_of(checkpoints_of(before), node)
+    later = consistency.committed_of(checkpoints_of(after), node)
+    identical(later, earlier)
+      or identical(later, steps.latest(before[node].checkpoints))
+      or (before[node].is_running() and identical(later, before[node].live))
+  }
+
+  claim keeps_saved_messages(before, after)
+
+  prove every node in 0..before.size {
+    every peer: NodeId {
+      saved_sends(before, node, peer).is_prefix_of(saved_sends(after, node, peer))
+        and saved_receipts(before, node, peer).is_prefix_of(saved_receipts(after, node, peer))
+    }
+  } by {
+    counts_fit(before, node, peer)
+    counts_fit(after, node, peer)
   }
 }
