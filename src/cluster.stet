@@ -3,6 +3,7 @@
 import ./agreement
 import ./checkpoint { Checkpoints }
 import ./consistency
+import ./ends
 import ./link { Payload }
 import ./node { Body, Event, Input, Node, Output }
 import ./state { NodeId }
@@ -45,6 +46,7 @@ pub type Cluster {
   claim consistency.is_sound(checkpoints_of(@nodes))
   claim every node in @nodes { node.is_well_formed() }
   claim are_harmless(checkpoints_of(@nodes), @packets)
+  claim holds_only_real_notices(@nodes)
   claim agreement.all_agree(@nodes) and mislead_no_link(@nodes, @packets)
 
 // The messages to `peer` that are in a node's committed checkpoint, in order.
@@ -73,9 +75,28 @@ spec fn keeps_saved_messages(before: [Node], after: [Node]) -> Bool {
   }
 }
 
+// Rule 3: a node loses no step, unless it has crashed, or has heard more from some node than that
+// node has now sent to it.
+spec fn loses_only_what_it_must(before: [Node], after: [Node], crashing: NodeId?) -> Bool {
+  after.size == before.size and every id in 0..before.size {
+    after[id].live.steps >= before[id].live.steps
+      or crashing == id
+      or before[id].has_crashed()
+      or any sender in 0..before.size {
+        before[id].link_to(sender).heard.size > before[sender].link_to(id).said.size
+      }
+  }
+}
+
 spec fn mislead_no_link(nodes: [Node], packets: Map<Ticket, Packet>) -> Bool {
   every _, packet in packets {
     agreement.is_harmless_among(nodes, packet.from, packet.to, packet.body)
+  }
+}
+
+spec fn holds_only_real_notices(nodes: [Node]) -> Bool {
+  every node in nodes {
+    every peer: NodeId { peer < nodes.size or node.end(peer).held is none }
   }
 }
 
@@ -108,6 +129,7 @@ pub fn Cluster.apply(edit self, id: NodeId, input: Input) -> Reaction {
   }
 
   claim keeps_saved_messages(old @nodes, @nodes)
+  claim loses_only_what_it_must(old @nodes, @nodes, if input is :crash { id } else { none })
 
   spec before = checkpoints_of(@nodes)
   output = @nodes[id].apply(input)
@@ -115,6 +137,7 @@ pub fn Cluster.apply(edit self, id: NodeId, input: Input) -> Reaction {
   proof consistency.own_step_keeps_others(before, checkpoints_of(@nodes), id)
   proof step_keeps_messages(old @nodes, @nodes, @packets, id, id, none)
   proof step_keeps_saved(old @nodes, @nodes, id, id, none)
+  proof only_the_undone_are_affected(old @nodes, id, id, none)
 
   @post(id, output)
 }
@@ -132,6 +155,7 @@ pub fn Cluster.deliver(edit self, ticket: Ticket) -> Reaction {
         answer.to,
       ))
   claim keeps_saved_messages(old @nodes, @nodes)
+  claim loses_only_what_it_must(old @nodes, @nodes, none)
 
   packet = @packets.get(ticket) else panic("a ticket isn't used after it's dropped")
   spec before = checkpoints_of(@nodes)
@@ -152,6 +176,7 @@ pub fn Cluster.deliver(edit self, ticket: Ticket) -> Reaction {
   }
 
   proof step_keeps_saved(old @nodes, @nodes, packet.to, packet.from, packet.body)
+  proof only_the_undone_are_affected(old @nodes, packet.to, packet.from, packet.body)
 
   @post(packet.to, output)
 }

@@ -46,6 +46,12 @@ pub spec fn End.holds(self, number: Int, payload: Payload) -> Bool {
     or (Size.of(number) is some(key) and @inbox.get(key) == payload)
 }
 
+// Whether this is a notice that the end hasn't followed yet, and that undoes a message it has
+// heard.
+pub spec fn End.is_undone_by(self, news: Notice?) -> Bool {
+  news is some(notice) and notice.generation > @peer_generation and notice.sent < @heard.size
+}
+
 // Below, `a` is an end before a step, `b` is the same end after it, and `body` is the packet from
 // the peer that caused the step, if one did.
 

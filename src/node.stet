@@ -77,6 +77,11 @@ pub fn Node.apply(edit self, input: Input) -> Output {
     steps.commits_nothing(old @checkpoints, @checkpoints)
   }
 
+  // Rule 3.
+  claim if input is not :crash and (old self).is_unaffected(0, none) {
+    @live.steps >= old @live.steps
+  }
+
   was_running = @is_running()
   var out = Output {}
   match input {
@@ -90,6 +95,10 @@ pub fn Node.apply(edit self, input: Input) -> Output {
   }
 
   spec midway = self
+  prove if input is not :crash and not was_running and (old self).is_unaffected(0, none) {
+    @is_unaffected(0, none)
+  }
+
   prove input is :send(_, _) or (old self).responds(midway, 0, none)
   if not was_running {
     @catch_up(edit out)
@@ -126,6 +135,8 @@ pub fn Node.handle(edit self, from: NodeId, body: Body) -> Output {
       and @live.steps >= old @live.steps
   }
 
+  claim if (old self).is_unaffected(from, body) { @live.steps >= old @live.steps }
+
   var out = Output {}
   if @mode is :down { return out }
   was_running = @is_running()
@@ -142,6 +153,7 @@ pub fn Node.handle(edit self, from: NodeId, body: Body) -> Output {
 
   spec midway = self
   prove (old self).responds(midway, from, body)
+  prove if not was_running and (old self).is_unaffected(from, body) { @is_unaffected(0, none) }
   if not was_running {
     @catch_up(edit out)
     proof responses_add_up(old self, midway, self, from, body, 0, none)
@@ -156,12 +168,15 @@ fn Node.catch_up(edit self, edit out: Output) {
   proved require steps.is_well_formed(@checkpoints) and @is_in_order() and @vouches_for(out)
   claim identical(@checkpoints, old @checkpoints) and @is_well_formed() and @vouches_for(out)
   claim (old self).responds(self, 0, none)
+  claim if (old self).is_unaffected(0, none) { @live.steps >= old @live.steps }
 
   if @mode is :down or @checkpoints.tentative is not none { return }
   if @mode is :restarted { @roll_back(@last_crash(), none, edit out) }
   held = replace(edit @held_notices, Map())
   for from, notice in held {
     invariant @is_in_order() and @vouches_for(out) and (old self).responds(self, 0, none)
+
+    invariant if (old self).is_unaffected(0, none) { identical(@live, old @live) }
 
     spec before = self
     @handle_notice(from, notice, edit out)
@@ -177,6 +192,8 @@ fn Node.catch_up(edit self, edit out: Output) {
 
   for peer in @links.keys() {
     invariant @is_in_order() and @vouches_for(out) and (old self).responds(self, 0, none)
+
+    invariant if (old self).is_unaffected(0, none) { @live.steps >= old @live.steps }
 
     spec before = self
     @receive_from(peer, edit out)
@@ -194,6 +211,7 @@ fn Node.count_action(edit self, steps: u32) {
 fn Node.send(edit self, to: NodeId, payload: Payload, edit out: Output) {
   proved require @is_in_order() and @is_running() and out.messages.is_empty()
   claim @is_in_order() and @vouches_for(out) and (old self).sends(self, to, payload)
+  claim @live.steps == old @live.steps + 1
   claim identical(@checkpoints, old @checkpoints) and identical(@mode, old @mode)
 
   @count_action(1)
@@ -208,7 +226,7 @@ fn Node.retry(edit self, edit out: Output) {
   claim steps.is_own_step(old @checkpoints, @checkpoints)
   claim steps.commits_nothing(old @checkpoints, @checkpoints)
   claim (old @checkpoints).tentative is not none or @checkpoints.tentative is none
-  claim (old self).responds(self, 0, none)
+  claim (old self).responds(self, 0, none) and identical(@live, old @live)
 
   @post_checkpoint(@checkpoints.retry(), edit out)
   spec polled = self
@@ -229,6 +247,7 @@ fn Node.handle_link(edit self, from: NodeId, message: link.Message, edit out: Ou
   claim @is_in_order() and @vouches_for(out)
   claim identical(@checkpoints, old @checkpoints) and identical(@mode, old @mode)
   claim @live.steps >= old @live.steps and (old self).responds(self, from, :link(message))
+  claim old @is_running() or identical(@live, old @live)
 
   received = @live.received.of(from)
   saved = @saved_from(from)
@@ -242,7 +261,7 @@ fn Node.receive_from(edit self, peer: NodeId, edit out: Output) {
   proved require @is_in_order() and @vouches_for(out)
   claim @is_in_order() and @vouches_for(out) and (old self).responds(self, 0, none)
   claim identical(@checkpoints, old @checkpoints) and identical(@mode, old @mode)
-  claim @live.steps >= old @live.steps
+  claim @live.steps >= old @live.steps and (old @is_running() or identical(@live, old @live))
 
   // Rule 5: it reports just the messages that its link has heard, in that order.
   claim (old self).reports_receipts(self, peer, old out, out)
@@ -350,7 +369,7 @@ fn Node.handle_notice(edit self, from: NodeId, notice: Notice, edit out: Output)
   claim @is_in_order() and @vouches_for(out) and identical(@checkpoints, old @checkpoints)
   claim (old self).responds(self, from, :rollback(:notice(notice)))
   claim (identical(@live, old @live) and identical(@mode, old @mode))
-    or (old @live.received.of(from) > notice.sent
+    or ((old self).end(from).is_undone_by(notice)
       and @checkpoints.tentative is none
       and identical(@live, @checkpoints.committed)
       and @mode is :recovering(_))
@@ -384,6 +403,7 @@ fn Node.handle_reply(edit self, from: NodeId, generation: Size, is_paused: Bool,
   claim @is_well_formed() and @vouches_for(out) and identical(@checkpoints, old @checkpoints)
   claim (old self).responds(self, from, :rollback(:reply(generation, is_paused)))
   claim identical(@live, old @live) and @is_running() == old @is_running()
+  claim @has_crashed() == old @has_crashed()
 
   if edit @mode is :recovering(recovery) and recovery.has_sent(from, generation) {
     messages = recovery.record_reply(from, is_paused)

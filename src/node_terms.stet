@@ -79,6 +79,16 @@ pub spec fn Node.sends(self, after: Node, to: NodeId, payload: Payload) -> Bool 
     and every peer: NodeId { peer == to or identical(after.end(peer), @end(peer)) }
 }
 
+// The node hasn't crashed, and neither `body` nor a notice that it holds undoes what it has heard.
+pub spec fn Node.is_unaffected(self, from: NodeId, body: Body?) -> Bool {
+  not @has_crashed()
+    and not @end(from).is_undone_by(ends.notice_in(body))
+    and every peer: NodeId { not @end(peer).is_undone_by(@end(peer).held) }
+}
+
+// From a crash until the rollback that follows it.
+pub spec fn Node.has_crashed(self) -> Bool { @mode is :down | :restarted }
+
 spec fn Node.has_same_ends(self, other: Node) -> Bool {
   every peer: NodeId { identical(@end(peer), other.end(peer)) }
 }

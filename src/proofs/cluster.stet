@@ -120,3 +120,23 @@ proof fn step_keeps_saved(before: [Node], after: [Node], id: NodeId, from: NodeI
     counts_fit(after, node, peer)
   }
 }
+
+// A notice that its receiver hasn't followed is from a frozen sender, so its count is still true.
+proof fn only_the_undone_are_affected(nodes: [Node], id: NodeId, from: NodeId, body: Body?) {
+  require id < nodes.size and agreement.all_agree(nodes) and holds_only_real_notices(nodes)
+  require agreement.is_harmless_among(nodes, from, id, body)
+  claim nodes[id].is_unaffected(from, body)
+    or nodes[id].has_crashed()
+    or any sender in 0..nodes.size {
+      nodes[id].link_to(sender).heard.size > nodes[sender].link_to(id).said.size
+    }
+
+  prove every sender in 0..nodes.size {
+    end = nodes[id].end(sender)
+    if end.is_undone_by(end.held) or (sender == from and end.is_undone_by(ends.notice_in(body))) {
+      nodes[id].link_to(sender).heard.size > nodes[sender].link_to(id).said.size
+    }
+  } by {
+    prove agreement.agree(nodes[sender].end(id), nodes[id].end(sender))
+  }
+}
