@@ -26,6 +26,22 @@ test "the network's options change a run, and the same seed repeats it" with sce
   })
 }
 
+test "each option sets its own part of the network" with scenarios {
+  planned = script.parse(bank)
+  network = Network { seed: 7, max_delay: 5, loss: 40, repeats: 10 }
+  with_tool(() => {
+    expect run_command("bank.txt --seed 7 --max-delay 5 --loss 40 --repeats 10").stdout
+      == report.render(simulation.run(planned, network), planned.names)
+  })
+}
+
+test "replayed messages are listed in the order that they were received again" with scenarios {
+  with_tool(() => {
+    text = output_of(["nodes a b", "0 a send b one", "0 a send b two", "5 b crash 1"])
+    expect text.contains("  replayed:     a -> b: one\n  replayed:     a -> b: two\n\n")
+  })
+}
+
 test "a failed attempt says why" with scenarios {
   with_tool(() => {
     heard = ["nodes a b", "0 b send a hi", "0 a send b hi"]

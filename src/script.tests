@@ -22,6 +22,11 @@ test "every command is read, and lines are put in order of time" {
   }
 }
 
+test "lines within a tick keep the file's order, whichever nodes they're for" {
+  lines = parse("nodes a b\n1 b checkpoint\n1 a checkpoint\n1 b work 1\n0 b work 1").lines
+  expect lines.map(line => (line.tick, line.node)) == [(0, 1), (1, 1), (1, 0), (1, 1)]
+}
+
 test "a file from Windows reads the same" {
   expect parse("\u{feff}nodes a\r\n1 a work 2\r\n") == parse("nodes a\n1 a work 2")
 }

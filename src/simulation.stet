@@ -46,16 +46,18 @@ type Simulation {
   scheduled_count: Int = 0,
 }
 
-pub fn run(script: Script, network: Network) -> Record {
-  size = script.names.size
-  var simulation = Simulation {
+fn Simulation.new(size: Size, network: Network) -> Simulation {
+  Simulation {
     network,
     rng: random.new(network.seed),
     cluster: Cluster(size),
     agendas: List.filled(size, Agenda {}),
     record: Record(size),
   }
+}
 
+pub fn run(script: Script, network: Network) -> Record {
+  var simulation = Simulation(script.names.size, network)
   for line in script.lines {
     while simulation.queue.peek() is some(next) and next.tick <= line.tick { simulation.advance() }
     simulation.follow(line)

@@ -205,3 +205,28 @@ test "a node on its own does its lines in order, as soon as it's up" (
   expect record.attempts.values().map(attempt => attempt.tick) == model.attempts.map(a => a.0)
   expect outcomes(record) == model.attempts.map(a => a.1) and losses(record) == model.losses
 }
+
+fn is_near_percent(part: Int, whole: Int, percent: Int) -> Bool {
+  (100 * part - percent * whole).abs() <= 3 * whole
+}
+
+// The other tests of a bad network would all pass on a perfect one.
+test "the network delays, loses and repeats packets as it's told to" {
+  drivers = 5000
+  var simulation = Simulation(drivers + 1, Network { seed: 1, max_delay: 7, loss: 30, repeats: 60 })
+  for id in 1..=drivers { simulation.perform(id, :send(0, "hi")) }
+  survivors = simulation.cluster.packets.size
+  expect Set.of(simulation.queue.unordered().map(next => next.tick))
+    == Set.of([1, 2, 3, 4, 5, 6, 7])
+
+  var arrivals = Map<Ticket, Int>()
+  while simulation.queue.peek() is some(next) {
+    if next.happening is :arrival(ticket, _) and ticket < drivers { arrivals.increment(ticket) }
+    simulation.advance()
+  }
+
+  expect arrivals.size == survivors and is_near_percent(drivers - survivors, drivers, 30)
+  expect arrivals.all((_, times) => times <= 2)
+  expect is_near_percent(arrivals.count((_, times) => times == 2), survivors, 60)
+  expect simulation.cluster.packets.is_empty()
+}
