@@ -91,6 +91,42 @@ test "a leader gives up on a silent node, which a late request draws in only onc
   expect group.is_idle()
 }
 
+test "a new answer renews a leader's patience, and a repeated one doesn't" {
+  var group = group_after([(1, 0), (2, 0)])
+  if each(false, true) { group.begin(1) }  // Then it answers that it has already saved.
+  group.outcomes.clear()
+  group.begin(0)
+  group.deliver_one()
+  answer = group.queue.pop_back() else panic("node 1 answers")
+  for _ in 0..8 { group.retry(0) }
+  for _ in 0..8 {
+    group.queue.push_front(answer)
+    group.deliver_one()
+    group.retry(0)
+  }
+
+  expect group.outcomes.is_empty()
+  group.retry(0)
+  expect group.outcomes == [:timed_out([2])]
+}
+
+test "a request waits for a member that's still in its leader's last round" {
+  var group = group_after([(1, 0)])
+  group.begin(0)
+  group.deliver_one()
+  group.queue.clear()
+  _ = group.nodes[0].crash()
+  group.begin(0)
+  group.deliver_all()
+  expect group.outcomes.is_empty()
+  for id in [1, 0] {
+    group.retry(id)
+    group.deliver_all()
+  }
+
+  expect group.outcomes == [:committed] and group.saved() == [0, 1]
+}
+
 test "a member that missed the verdict gets it after the leader has crashed" {
   is_decided = each(false, true)
   var group = group_after([(1, 0)])

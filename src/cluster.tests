@@ -266,3 +266,25 @@ test "a crash rolls no node back twice while the others keep talking" (size: Tri
   trial.settle(edit rng)
   expect Set.of(trial.rollbacks()).size == trial.rollbacks().size
 }
+
+test "a rollback doesn't wait for a node that only undone messages were sent to" {
+  var trial = Trial(2), rng = random.new(1)
+  trial.send(0, 1)
+  trial.apply(0, :crash)
+  trial.settle(edit rng)
+  trial.apply(0, :crash)
+  trial.apply(0, :restart)
+  expect trial.cluster.nodes[0].is_running() and trial.cluster.packets.is_empty()
+}
+
+test "an acknowledgment says what's saved, so that the sender's log doesn't grow for ever" {
+  var trial = Trial(2), rng = random.new(1)
+  trial.send(0, 1)
+  trial.settle(edit rng)
+  trial.apply(1, :begin_checkpoint)
+  trial.settle(edit rng)
+  trial.send(0, 1)
+  reaction = trial.cluster.deliver(trial.cluster.packets.keys()[0])
+  reply = trial.cluster.packets[reaction.tickets[0]].body
+  expect reply is :link(message) and message.content == :ack(2, 1)
+}

@@ -53,6 +53,17 @@ test "a failed attempt says why" with scenarios {
   })
 }
 
+test "a leader gives up at its ninth retry, and names every node that was silent" with scenarios {
+  max_delay = each(1, 4)
+  lines = ["nodes a b c", "0 c send a hi", "9 b send a hi", "99 b crash 999", "99 c crash 999"]
+  with_tool(() => {
+    input = (lines[..] + ["100 a checkpoint"]).join("\n")
+    tick = 100 + 9 * (2 * max_delay + 1)
+    expect run_command("--max-delay {max_delay}", input: input).stdout
+      .contains("discarded at tick {tick} (no answer from b, c)\n")
+  })
+}
+
 test "a node can crash again while it waits for a verdict" with scenarios {
   with_tool(() => {
     // The verdict arrives at tick 8, while b is down.

@@ -296,9 +296,13 @@ fn Node.last_crash(self) -> Crash { Crash { node: @checkpoints.id, number: @cras
 fn Node.crash(edit self, edit out: Output) {
   proved require @is_well_formed() and out.messages.is_empty()
   claim @is_well_formed() and out.messages.is_empty() and @mode is :down
-  claim (old self).responds(self, 0, none)
   claim steps.is_own_step(old @checkpoints, @checkpoints)
   claim steps.commits_nothing(old @checkpoints, @checkpoints)
+  claim (old self).responds(self, 0, none)
+
+  // The other rules would be easier to keep if a crash left the node's memory alone.
+  claim identical(@live, @checkpoints.committed) and @held_notices.is_empty()
+  claim every peer: NodeId { @link_to(peer).inbox.is_empty() }
 
   @crashes += 1
   out.events.push(:crashed(@last_crash()))

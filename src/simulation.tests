@@ -67,6 +67,12 @@ test "after a checkpoint, a rollback doesn't wait for the nodes that were heard 
   expect record.attempts.values().map(attempt => attempt.tick) == [5, 30]
 }
 
+test "a rollback doesn't wait for the round that an unaffected neighbor is in" {
+  stuck = ["0 b send a hi", "0 d send b hi", "5 d crash 999", "5 b checkpoint"]
+  record = play(stuck + ["6 a crash 1", "7 a disk-full 99", "7 a checkpoint"])
+  expect record.attempts.values().map(attempt => attempt.tick) == [5, 9]
+}
+
 test "a node stays down until the last of its overlapping crashes is over" {
   record = play(["0 a crash 50", "1 a crash 5", "2 a checkpoint"])
   expect record.rollbacks.size == 1 and record.attempts.values()[0].tick == 50
