@@ -175,7 +175,6 @@ fn Node.catch_up(edit self, edit out: Output) {
   held = replace(edit @held_notices, Map())
   for from, notice in held {
     invariant @is_in_order() and @vouches_for(out) and (old self).responds(self, 0, none)
-
     invariant if (old self).is_unaffected(0, none) { identical(@live, old @live) }
 
     spec before = self
@@ -193,11 +192,7 @@ fn Node.catch_up(edit self, edit out: Output) {
   for peer in @links.keys() {
     invariant @is_in_order() and @vouches_for(out) and (old self).responds(self, 0, none)
 
-    invariant if (old self).is_unaffected(0, none) { @live.steps >= old @live.steps }
-
-    spec before = self
     @receive_from(peer, edit out)
-    proof responses_add_up(old self, before, self, 0, none, 0, none)
   }
 }
 

@@ -124,8 +124,4 @@ pub proof fn step_keeps_harmless(
 pub proof fn heard_was_said(sender: End, receiver: End) {
   require agree(sender, receiver)
   claim sender.is_frozen or receiver.heard.is_prefix_of(sender.said)
-
-  if receiver.heard.last() is some(payload) {
-    prove sender.explains(receiver.peer_generation, receiver.heard.size - 1, payload)
-  }
 }

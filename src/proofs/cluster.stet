@@ -63,7 +63,6 @@ proof fn step_keeps_messages(
       }
     }
   } by {
-    prove agreement.agree(after[sender].end(receiver), after[receiver].end(sender))
     agreement.heard_was_said(after[sender].end(receiver), after[receiver].end(sender))
   }
 

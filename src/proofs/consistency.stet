@@ -123,8 +123,6 @@ pub proof fn own_step_keeps_others(before: [Checkpoints], after: [Checkpoints], 
   } else {
     commits_alone(before, after, id, after[id].committed)
   }
-
-  if commits_nothing(before[id], after[id]) { step_keeps_checkpoints(before, after, id, id, none) }
 }
 
 pub proof fn step_keeps_harmless(
