@@ -22,21 +22,26 @@
 
 ## Other rules that a user would notice
 - Every node starts with an empty committed checkpoint.
-- A node that's down or in a round takes no steps. Its lines, checkpoints included, wait their turn.
+- A node that's down or in a round takes no steps. Its lines, checkpoints included, wait their turn,
+  so a checkpoint saves the node's earlier lines and none of its later ones.
 - Work and sends take no time. After a rollback, a node does its lost ones again, and those sends are
   new messages. It doesn't repeat a `checkpoint` line.
 - A message is listed as replayed only if a rollback undid its receipt and it was received again. One
-  that's first received late, after a lost packet or a crash, isn't listed.
+  that's first received late, after a lost packet or a crash, isn't listed. A crash's replays are
+  listed in the order that they were received again.
 - A node that's asked to save while it's in another round refuses, if that round's leader is earlier
   on the `nodes` line than the asking round's. Otherwise the request waits.
 - Nodes retry every 2 × `--max-delay` + 1 ticks. A leader discards its round at the ninth retry in a
-  row with no new answer.
+  row with no new answer, and names the silent nodes in the order of the `nodes` line.
 - A discarded round's participants are the nodes that saved for it, even after it was discarded.
 - A member that hasn't heard the verdict waits for its leader, even while that's down. A rollback waits
-  for the nodes that its members have talked to since their checkpoints, and for no others.
+  for the nodes that its members have talked to since their checkpoints, and for no others. Talk that an
+  earlier rollback has finished undoing doesn't count, and a neighbor that it doesn't affect answers
+  even from inside a checkpoint round.
 - When crashes overlap, a node may roll back more than once. Each rollback is listed under the crash
   that reached it.
-- A crash of a node that's already down only keeps it down until the later of the two ends.
+- A crash of a node that's already down only keeps it down until the later of the two ends. In
+  the same way, a disk stays full until the last of its overlapping `disk-full` lines ends.
 - Lines may be in any order of ticks. Within a tick, packets and restarts that were already due come
   first, and then the lines in the file's order.
 - A script's numbers go from 0 to 4,294,967,295. A node can't send to itself.

@@ -43,24 +43,43 @@ The rounds follow Koo and Toueg's, and are made to survive lost packets and furt
 ## What's proved
 These hold for any number of nodes, any crashes, and any loss, delay or repetition of packets. A
 checkpoint counts as committed once its round's leader has decided so.
-- No committed checkpoint has received more messages from a node than that node's committed
-  checkpoint has sent to it. That they're the very same messages, and not undone ones, is only tested.
+- The messages that a committed checkpoint has received from a node are the first ones that the
+  sender's committed checkpoint has sent to it: the very same messages, in the same order, and never an
+  undone one whose number was used again.
 - A packet makes a running node pause, save or lose steps only if it's a request for messages that
-  the node hasn't saved, or a notice that undoes messages that it has received. That nothing more is
-  lost by a node that was already paused is only tested.
-- No refusal, timeout, crash or restart changes any node's committed checkpoint. When a round
-  commits, the checkpoints of all the members that its leader counted change at once, and no others.
+  the node hasn't saved, or a notice that undoes messages that it has received.
+- A node, running or paused, loses steps only if it has crashed, or has received a message whose
+  sending is undone at that moment.
+- No refusal, timeout, crash, restart or full disk changes any node's committed checkpoint, even if
+  the disk is the leader's own. When a round commits, the checkpoints of all the members that its
+  leader counted change at once, and no others. A leader that has space, and has received nothing
+  since its checkpoint, commits its current state at once and alone.
+- A message that's in a node's committed checkpoint is in all its later ones.
 - A rollback restores the committed checkpoint, and never while the node is in doubt about a newer one.
+- Whenever a node is running, what each other node has received from it is the start of what it has
+  sent: nothing is repeated, skipped, reordered or left over from before a rollback.
+
+The proofs stop at src/cluster.stet, where the main claims are. They're about what the nodes hold, and
+not about what's printed. They say what never happens, so nodes that delivered nothing, or refused
+every request, would satisfy them.
 
 ## What's only tested
 src/cluster.tests drives the nodes in random hostile orders, and judges them by their full histories:
-- A committed round has just the nodes that its leader depends on, and a lone crash rolls back just
-  the nodes that depend on it, each once.
-- Every message is received once and in order, however many crashes there were.
+- Every message arrives in the end, however many crashes there were.
 - Every round ends and every node resumes, and a round with nothing in its way commits.
+- A node saves only for a round with a member that depends on it, and a committed round has just the
+  nodes that its leader depends on. A lone crash rolls back all the nodes that depend on it, each once.
+- The recorded participants, lost steps, replayed messages and totals are those of the histories.
 
-Reading the script, the simulated clock and the report are only tested too. That a link's log still
-has every message that a replay needs is checked at run time.
+src/report.tests compares the printed report of generated scripts with a plain model's, where each
+round ends before the next begins. Where they overlap, it checks that the totals add up.
 
+Reading the script, the simulated clock and network, and the order of a node's waiting lines are only
+tested too.
+
+## What's checked at run time
+That a link's log still has every message that a replay needs is checked at each rollback.
+
+## Speed
 A million messages among ten nodes take about a second. A run also takes time for each retry, so
 waiting for a node that's down for a billion ticks takes some twenty seconds.
