@@ -84,6 +84,15 @@ test "a disk stays full until the last of its overlapping lines is over" {
   expect outcomes(record) == [:refused(0, :no_space), :committed]
 }
 
+test "a checkpoint that waited for a restart finds the space that came back in the same tick" {
+  faults = each(["0 a crash 5", "0 a disk-full 5"], ["0 a disk-full 5", "0 a crash 5"])
+  expect outcomes(play(faults + ["1 a checkpoint"])) == [:committed]
+}
+
+test "a request that arrives in the tick that a disk has space again isn't refused" {
+  expect outcomes(play(["0 b send a hi", "5 a checkpoint", "5 b disk-full 1"])) == [:committed]
+}
+
 test "a checkpoint that had to wait saves the lines before it, and not those after" {
   pause = each(["5 a crash 10"], ["0 b send a hi", "5 b crash 1", "5 a checkpoint"])
   waiting = ["5 a work 7", "5 a send c out", "5 a checkpoint", "5 a work 100"]
