@@ -1,4 +1,5 @@
-import ./checkpoint { Outcome }
+import ./checkpoint { Outcome, Round }
+import ./record { Ending }
 import ./script { Command }
 
 // Every packet takes one tick. The nodes are a, b, c and d, which are 0 to 3.
@@ -186,13 +187,12 @@ fn Loner.catch_up(edit self, tick: Int) {
   }
 }
 
-// Lines are at even ticks. Crashes end at odd ones and full disks at even ones, so they never tie.
 test "a node on its own does its lines in order, as soon as it's up" (
   orders: List<(Pause, LoneOrder)>,
 ) {
   var lines = List<Text>(), model = Loner {}, tick = 0
   for (pause, order) in orders {
-    for _ in 0..2 * (pause % 3) {
+    for _ in 0..pause % 4 {
       tick += 1
       model.catch_up(tick)
     }
@@ -201,13 +201,13 @@ test "a node on its own does its lines in order, as soon as it's up" (
       :work(units) => lines.push("{tick} a work {units}")
       :checkpoint => lines.push("{tick} a checkpoint")
       :crash(length) => {
-        lines.push("{tick} a crash {2 * length + 1}")
+        lines.push("{tick} a crash {length}")
         if tick >= model.up_at { model.losses.push((0, model.unsaved_steps)) }
-        model.up_at = max(model.up_at, tick + 2 * length + 1)
+        model.up_at = max(model.up_at, tick + length)
       }
       :disk_full(length) => {
-        lines.push("{tick} a disk-full {2 * length + 2}")
-        model.space_at = max(model.space_at, tick + 2 * length + 2)
+        lines.push("{tick} a disk-full {length}")
+        model.space_at = max(model.space_at, tick + length)
       }
     }
 
@@ -219,6 +219,22 @@ test "a node on its own does its lines in order, as soon as it's up" (
   record = play(lines)
   expect record.attempts.values().map(attempt => attempt.tick) == model.attempts.map(a => a.0)
   expect outcomes(record) == model.attempts.map(a => a.1) and losses(record) == model.losses
+}
+
+type Faults = List<(Pause, Pause)> where it.size <= 3
+
+// The request arrives at tick 11, before that tick's lines. If b answers it, the round ends at 12.
+test "a packet meets a fault only after the tick that it begins, and before the tick that it ends" (
+  faults: Faults,
+) {
+  (fault, setup) = each(("disk-full", "0 b work 1"), ("crash", "0 b checkpoint"))
+  lines = faults.map(((start, length)) => "{6 + start} b {fault} {length}")
+  request: List<Text> = ["10 a checkpoint"]
+  ordered = each(request + lines, lines + request)
+  record = play(["0 b send a hi", setup] + ordered.map(line => line[..]))
+  is_met = faults.any(((start, length)) => 6 + start < 11 < 6 + start + length)
+  ending = record.attempts[Round { leader: 0, number: 1 }].ending
+  expect (ending == Ending { tick: 12, outcome: :committed }) != is_met
 }
 
 fn is_near_percent(part: Int, whole: Int, percent: Int) -> Bool {
