@@ -20,9 +20,19 @@ type Happening =
   | crash_over(NodeId)
   | disk_full_over(NodeId)
 
+// A fault is over from the start of the tick that it ends in. Disks come first, since a node that
+// restarts may begin a checkpoint at once.
+table turn_in_tick(happening: Happening) -> Int {
+  :disk_full_over(_)                => 0
+  :crash_over(_)                    => 1
+  :arrival(_, _) or :retry_timer(_) => 2
+}
+
 data Scheduled { tick: Int, order: Int, happening: Happening }
 
-fn is_sooner(a: Scheduled, b: Scheduled) -> Bool { (a.tick, a.order) < (b.tick, b.order) }
+fn is_sooner(a: Scheduled, b: Scheduled) -> Bool {
+  (a.tick, turn_in_tick(a.happening), a.order) < (b.tick, turn_in_tick(b.happening), b.order)
+}
 
 // What the script has asked of one node so far.
 data Agenda {
