@@ -78,7 +78,7 @@ fn Trial.observe(edit self, reaction: Reaction) {
       :checkpoint(:ended(round, :committed)) => @commit(round)
       :checkpoint(:ended(_, _)) => {}
       :crashed(_) => @crashed.add(id)
-      :rolled_back(cause, state) => @roll_back(id, cause, state.steps)
+      :rolled_back(cause, state) => @roll_back(id, cause, Size(state.steps))
     }
   }
 

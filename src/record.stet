@@ -4,14 +4,14 @@ import ./checkpoint { Outcome, Round }
 import ./link { Payload }
 import ./node { Event }
 import ./rollback { Crash }
-import ./state { NodeId, State }
+import ./state { NodeId, State, Steps }
 
 pub data Message { from: NodeId, to: NodeId, label: Text }
 
 pub data Ending { tick: Int, outcome: Outcome }
 pub data Attempt { tick: Int, leader: NodeId, members: List<NodeId> = [], ending: Ending? = none }
 
-pub data Loss { node: NodeId, steps: Int }
+pub data Loss { node: NodeId, steps: Steps }
 
 // A message is replayed if it's received again, after this rollback undid its receipt.
 pub data Rollback {
@@ -25,11 +25,11 @@ pub type Entry = attempt(Round) | rollback(Crash)
 
 // The steps and receipts are the ones that no rollback has undone.
 pub data Progress {
-  steps: Int = 0,
+  steps: Steps = 0,
   receipts: List<Payload> = [],
   checkpoints: Int = 0,
   rollbacks: Int = 0,
-  lost_steps: Int = 0,
+  lost_steps: Steps = 0,
 }
 
 pub type Record {

@@ -1,6 +1,7 @@
 import ./checkpoint { Outcome, Round }
 import ./record { Ending }
 import ./script { Command }
+import ./state { Steps }
 
 // Every packet takes one tick. The nodes are a, b, c and d, which are 0 to 3.
 fn play(lines: [Str]) -> Record {
@@ -12,7 +13,7 @@ fn outcomes(record: Record) -> List<Outcome> {
   record.attempts.values().map(attempt => (attempt.ending else panic("every round ends")).outcome)
 }
 
-fn losses(record: Record) -> List<(NodeId, Int)> {
+fn losses(record: Record) -> List<(NodeId, Steps)> {
   record.rollbacks.values().flat_map(crash => crash.losses.map(loss => (loss.node, loss.steps)))
 }
 
@@ -171,7 +172,7 @@ data Loner {
   waiting: Deque<LoneOrder> = Deque(),
   unsaved_steps: Int = 0,
   attempts: List<(Int, Outcome)> = [],
-  losses: List<(NodeId, Int)> = [],
+  losses: List<(NodeId, Steps)> = [],
 }
 
 fn Loner.catch_up(edit self, tick: Int) {
