@@ -13,6 +13,22 @@ awk 'BEGIN {
   }
 }' > script
 
-echo 'A proxy whose drivers take turns'
-timeout 30 "$PROGRAM" script > out
-grep -q '^proxy  *400000 ' out
+# Adds the lines $1 to the script, and runs it with the options that follow.
+expect_quick() {
+  { cat script; printf "$1"; } > input
+  shift
+  timeout 30 "$PROGRAM" input "$@" > out || { echo "it failed, or took too long"; exit 1; }
+  grep -q '^proxy  *400000 ' out
+}
+
+echo 'On a good network'
+expect_quick ''
+
+echo 'On a bad network'
+expect_quick '' --loss 30 --repeats 30
+
+echo 'While the proxy waits for a driver that is down'
+expect_quick '0 7 crash 1000000\n'
+
+echo 'After the proxy has taken a checkpoint and has crashed'
+expect_quick '250000 proxy checkpoint\n260000 proxy crash 9\n'
