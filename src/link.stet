@@ -22,7 +22,7 @@ pub type Link {
   log: Deque<Payload> = Deque(),
   log_start: Size = 0,  // The number of the first message in the log.
   // These are lost in a crash.
-  acknowledged: Size = 0,
+  pub readonly acknowledged: Size = 0,
   transmitted: Size = 0,
   // Messages that came early, or while the node was paused.
   pub readonly inbox: Map<Size, Payload> = Map(),
@@ -52,7 +52,9 @@ pub spec fn Link.receives_like(self, other: Link) -> Bool {
     and identical(@inbox, other.inbox)
 }
 
-pub spec fn Link.is_like(self, other: Link) -> Bool { @sends_like(other) and @receives_like(other) }
+pub spec fn Link.is_like(self, other: Link) -> Bool {
+  @sends_like(other) and @receives_like(other) and @acknowledged == other.acknowledged
+}
 
 pub spec fn Link.is_rolled_back(self, before: Link, sent: Size, received: Size) -> Bool {
   sent <= before.said.size
@@ -67,7 +69,11 @@ pub fn Link.new() -> Link { Link {} }
 
 fn Link.sent(self) -> Size { @log_start + @log.size }
 
-pub fn Link.is_waiting(self) -> Bool { @acknowledged < @sent() }
+pub fn Link.is_waiting(self) -> Bool {
+  claim result == (@acknowledged < @said.size)
+
+  @acknowledged < @sent()
+}
 
 pub fn Link.send(edit self, payload: Payload) -> List<Message> {
   claim @said == old @said + [payload] and @generation == old @generation

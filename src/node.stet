@@ -41,6 +41,7 @@ pub type Node {
   // These survive a crash, apart from what Checkpoints and Link say that they lose.
   pub readonly checkpoints: Checkpoints,
   links: Map<NodeId, Link> = Map(),
+  awaited: Set<NodeId> = Set(),   // The nodes whose links are waiting for an acknowledgment.
   contacts: Set<NodeId> = Set(),  // The nodes that it has talked to since its committed checkpoint.
   crashes: Size = 0,
   has_space: Bool = true,
@@ -57,7 +58,7 @@ pub fn Node.is_running(self) -> Bool { @mode is :normal and @checkpoints.tentati
 
 // Whether the node is waiting for an answer, and so needs its retry timer.
 pub fn Node.is_waiting(self) -> Bool {
-  @mode is not :down and (not @is_running() or @links.any((_, link) => link.is_waiting()))
+  @mode is not :down and (not @is_running() or not @awaited.is_empty())
 }
 
 pub fn Node.apply(edit self, input: Input) -> Output {
@@ -198,6 +199,11 @@ fn Node.catch_up(edit self, edit out: Output) {
 
 fn Node.link(edit self, peer: NodeId) -> edit Link { @links.get_or_insert(peer, Link()) }
 
+// Follows each change to what a link has sent, or to what's acknowledged.
+fn Node.update_awaited(edit self, peer: NodeId) {
+  if @link(peer).is_waiting() { @awaited.add(peer) } else { @awaited.swap_remove(peer) }
+}
+
 fn Node.count_action(edit self, steps: u32) {
   @live.actions += 1
   @live.steps += steps
@@ -213,6 +219,7 @@ fn Node.send(edit self, to: NodeId, payload: Payload, edit out: Output) {
   @contacts.add(to)
   @live.sent.set(to, @live.sent.of(to) + 1)
   out.post_link(to, @link(to).send(payload))
+  @update_awaited(to)
 }
 
 fn Node.retry(edit self, edit out: Output) {
@@ -225,7 +232,7 @@ fn Node.retry(edit self, edit out: Output) {
 
   @post_checkpoint(@checkpoints.retry(), edit out)
   spec polled = self
-  for peer in @links.keys() {
+  for peer in @awaited.keys() {
     invariant @is_in_order() and @vouches_for(out) and @has_same_ends(polled)
 
     out.post_link(peer, @link(peer).retry())
@@ -247,6 +254,7 @@ fn Node.handle_link(edit self, from: NodeId, message: link.Message, edit out: Ou
   received = @live.received.of(from)
   saved = @saved_from(from)
   out.post_link(from, @link(from).handle(message, received, saved))
+  @update_awaited(from)
   spec midway = self
   @receive_from(from, edit out)
   proof responses_add_up(old self, midway, self, from, :link(message), 0, none)
@@ -270,6 +278,7 @@ fn Node.receive_from(edit self, peer: NodeId, edit out: Output) {
     }
 
     invariant @link_to(peer).sends_like((old self).link_to(peer))
+    invariant @link_to(peer).acknowledged == (old self).link_to(peer).acknowledged
     invariant @link_to(peer).heard.size == received >= before
     invariant (old self).reports_receipts(self, peer, old out, out)
     invariant ends.responds((old self).end(peer), @end(peer), none)
@@ -310,6 +319,7 @@ fn Node.crash(edit self, edit out: Output) {
       and @link_to(peer).inbox.is_empty()
   }
 
+  @awaited = Set.of(@links.keys().filter(peer => @links[peer].is_waiting()))
   @live = @checkpoints.committed
   @held_notices.clear()
   @mode = :down
@@ -319,11 +329,12 @@ fn Node.crash(edit self, edit out: Output) {
 fn Node.roll_back(edit self, cause: Crash, parent: Parent?, edit out: Output) {
   // A node never restores a checkpoint while it's in doubt about a newer one.
   proved require @checkpoints.tentative is none
-  proved require @has_true_counts() and @vouches_for(out)
+  proved require @has_true_counts() and @awaits_the_right_nodes() and @vouches_for(out)
   claim identical(@live, @checkpoints.committed)
   claim @mode is :recovering(recovery) and recovery.parent == parent
   claim identical(@checkpoints, old @checkpoints) and identical(@held_notices, old @held_notices)
-  claim @has_true_counts() and @has_true_notices() and @nearly_vouches_for(out, parent)
+  claim @has_true_counts() and @has_true_notices() and @awaits_the_right_nodes()
+  claim @nearly_vouches_for(out, parent)
   claim (old self).responds(self, 0, none)
   claim every peer: NodeId {
     @link_to(peer).peer_generation == (old self).link_to(peer).peer_generation
@@ -334,6 +345,7 @@ fn Node.roll_back(edit self, cause: Crash, parent: Parent?, edit out: Output) {
   var notices = Map<NodeId, Notice>()
   contacts = @contacts
   for peer in contacts {
+    invariant @awaits_the_right_nodes()
     invariant every other: NodeId {
       if @contacts.has(other) and not _rest.has(other) {
         @link_to(other).is_rolled_back(
@@ -354,6 +366,7 @@ fn Node.roll_back(edit self, cause: Crash, parent: Parent?, edit out: Output) {
     edit link = @link(peer)
     link.roll_back(sent, received)
     notices[peer] = Notice { cause, generation: link.generation, sent, received }
+    @update_awaited(peer)
   }
 
   recovery = Recovery(parent, notices)
@@ -385,6 +398,7 @@ fn Node.handle_notice(edit self, from: NodeId, notice: Notice, edit out: Output)
     }
 
     out.post_link(from, @link(from).follow_peer(notice.generation, notice.received))
+    @update_awaited(from)
   }
 
   // The reply to the notice that made this node roll back is the Recovery's to send.

@@ -63,8 +63,18 @@ spec fn Node.has_followed_parent(self) -> Bool {
     or parent.generation <= @link_to(parent.node).peer_generation
 }
 
+// A retry looks only at the awaited nodes, so a link that was left out would never send again.
+spec fn Node.awaits_the_right_nodes(self) -> Bool {
+  every peer: NodeId {
+    @awaited.has(peer) == (@link_to(peer).acknowledged < @link_to(peer).said.size)
+  }
+}
+
 spec fn Node.is_in_order(self) -> Bool {
-  @has_true_counts() and @has_true_notices() and @has_followed_parent()
+  @has_true_counts()
+    and @has_true_notices()
+    and @has_followed_parent()
+    and @awaits_the_right_nodes()
 }
 
 // What a step may do to each of the node's ends, if `body` came from `from`.
