@@ -262,3 +262,8 @@ test "the network delays, loses and repeats packets as it's told to" {
   expect is_near_percent(arrivals.count((_, times) => times == 2), survivors, 60)
   expect simulation.cluster.packets.is_empty()
 }
+
+test "the longest crash doesn't make a run hang" {
+  record = play(["0 b crash 4294967295", "1 a send b hi", "1 a send b again"])
+  expect record.nodes.map(node => node.steps) == [2, 2, 0, 0]
+}
