@@ -109,18 +109,19 @@ type Order = send(Offset) | send_burst(Offset) | work(u8) | checkpoint | crash(u
 type Orders = List<(Pause, Member, Order)> where it.size <= 60
 type MildPercent = Int where 0 <= it <= 50
 
-// Each message is labeled with its line's number.
-fn script_of(orders: Orders) -> Script {
+// Each message is labeled with its line's number. Faults and the longest pauses are `stretch` times
+// as long as they were drawn.
+fn script_of(orders: Orders, stretch: u32) -> Script {
   var lines = List<Line>(), tick: u32 = 0
   for (pause, node, order) in orders {
-    tick += pause
+    tick += if pause == 6 { pause * stretch } else { pause }
     for _ in 0..if order is :send_burst(_) { 40 } else { 1 } {
       command: Command = match order {
         :send(offset) | :send_burst(offset) => :act(:send((node + offset) % 4, "{lines.size}"))
         :work(units) => :act(:work(units))
         :checkpoint => :checkpoint
-        :crash(ticks) => :crash(ticks)
-        :disk_full(ticks) => :disk_full(ticks)
+        :crash(ticks) => :crash(ticks * stretch)
+        :disk_full(ticks) => :disk_full(ticks * stretch)
       }
 
       lines.push(Line { tick, node, command })
@@ -130,14 +131,14 @@ fn script_of(orders: Orders) -> Script {
   Script { names: ["a", "b", "c", "d"], lines }
 }
 
-test "a run ends as it would have with no crash and no lost packet" (
+test "a run ends as it would have with no crash and no lost packet, however long its faults last" (
   orders: Orders,
   seed: Int,
   pause: Pause,
   loss: MildPercent,
   repeats: Percent,
 ) {
-  planned = script_of(orders)
+  planned = script_of(orders, each(1, 10_000_000))
   record = run(planned, Network { seed, max_delay: pause + 1, loss, repeats })
   expect outcomes(record).size == planned.lines.count(line => line.command is :checkpoint)
 
