@@ -38,7 +38,8 @@ The rounds follow Koo and Toueg's, and are made to survive lost packets and furt
   (src/checkpoint.stet), the rollback round (src/rollback.stet) and the logged, ordered links that
   messages are replayed from (src/link.stet).
 - src/cluster.stet holds the nodes and their packets, and src/simulation.stet gives them a clock and
-  a network. A node's disk is simulated too: it's the fields that a crash doesn't clear.
+  a network. src/stall.stet tells when that clock can skip ahead. A node's disk is simulated too:
+  it's the fields that a crash doesn't clear.
 
 ## What's proved
 These hold for any number of nodes, any crashes, and any loss, delay or repetition of packets. A
@@ -75,11 +76,13 @@ src/report.tests compares the printed report of generated scripts with a plain m
 round ends before the next begins. Where they overlap, it checks that the totals add up.
 
 Reading the script, the simulated clock and network, and the order of a node's waiting lines are only
-tested too.
+tested too. So is that skipping ahead changes no report, on a network with nothing left to chance.
 
 ## What's checked at run time
 That a link's log still has every message that a replay needs is checked at each rollback.
 
 ## Speed
-A million messages among ten nodes take about a second. A run also takes time for each retry, so
-waiting for a node that's down for a billion ticks takes some twenty seconds.
+A million messages take a second or two. While nodes only repeat themselves, waiting for one that's
+down, the clock skips ahead to just before the next line or the end of a fault. Other retries are all
+simulated, so a rollback and a checkpoint along a chain of 4,000 nodes take about seven seconds, and
+twice the nodes take four times as long.

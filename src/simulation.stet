@@ -5,7 +5,12 @@ import ./cluster { Cluster, Reaction, Ticket }
 import ./node { Input }
 import ./record { Message, Record }
 import ./script { Action, Line, Script }
+import ./stall
 import ./state { NodeId }
+
+// The last retry periods of a stall aren't skipped, so that the packets that were put off, their
+// repeats and the answers to them have all arrived before it ends.
+const settling_periods = 4
 
 pub type Delay = u32 where it >= 1
 
@@ -14,11 +19,16 @@ pub type Percent = Int where 0 <= it <= 99
 
 pub data Network { seed: Int, max_delay: Delay, loss: Percent, repeats: Percent }
 
+// Long enough for a round trip.
+fn Network.retry_period(self) -> Int { 2 * Int(@max_delay) + 1 }
+
 type Happening =
   | arrival(ticket: Ticket, will_repeat: Bool)
   | retry_timer(NodeId)
   | crash_over(NodeId)
   | disk_full_over(NodeId)
+
+fn Happening.ends_fault(self) -> Bool { self is :crash_over(_) | :disk_full_over(_) }
 
 // A fault is over from the start of the tick that it ends in. Disks come first, since a node that
 // restarts may begin a checkpoint at once.
@@ -66,15 +76,47 @@ fn Simulation.new(size: Size, network: Network) -> Simulation {
   }
 }
 
-pub fn run(script: Script, network: Network) -> Record {
+// It looks for a stall only after at least `patience` happenings with no line between them.
+pub fn run(script: Script, network: Network, patience: Size = 1000) -> Record {
   var simulation = Simulation(script.names.size, network)
   for line in script.lines {
-    while simulation.queue.peek() is some(next) and next.tick <= line.tick { simulation.advance() }
+    simulation.run_until(line.tick, patience)
     simulation.follow(line)
   }
 
-  while not simulation.queue.is_empty() { simulation.advance() }
+  simulation.run_until(Int.max_value(), patience)
   simulation.record
+}
+
+fn Simulation.run_until(edit self, tick: Int, patience: Size) {
+  var count = 0
+  while @queue.peek() is some(next) and next.tick <= tick {
+    @advance()
+    count += 1
+
+    // A look copies the nodes and their logs, so a large run looks less often.
+    if count > patience + @agendas.size + @record.messages.size {
+      @skip_stall(tick)
+      count = 0
+    }
+  }
+}
+
+// A node may be down for billions of ticks. If the others only repeat themselves meanwhile, this
+// puts their timers and packets off by whole retry periods, until just before that could change.
+fn Simulation.skip_stall(edit self, next_line: Int) {
+  fault_ends = @queue.unordered().filter(next => next.happening.ends_fault())
+  first_end = fault_ends.map(next => next.tick).min() else return
+  period = @network.retry_period()
+  periods = (min(first_end, next_line) - @now) / period - settling_periods
+  if periods <= 0 or not stall.is_stalled(@cluster) { return }
+
+  var scheduled = copy @queue.unordered()
+  for edit next in scheduled {
+    if not next.happening.ends_fault() { next.tick += periods * period }
+  }
+
+  @queue = Heap.of(scheduled, is_sooner)
 }
 
 fn Simulation.schedule(edit self, after: Int, happening: Happening) {
@@ -149,8 +191,7 @@ fn Simulation.attend_to(edit self, id: NodeId) {
 
   if not @agendas[id].has_timer {
     @agendas[id].has_timer = true
-    longest_round_trip = 2 * Int(@network.max_delay)
-    @schedule(longest_round_trip + 1, :retry_timer(id))
+    @schedule(@network.retry_period(), :retry_timer(id))
   }
 }
 

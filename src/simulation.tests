@@ -1,5 +1,6 @@
 import ./checkpoint { Outcome, Round }
 import ./record { Ending }
+import ./report
 import ./script { Command }
 import ./state { Steps }
 
@@ -162,6 +163,15 @@ test "a run ends as it would have with no crash and no lost packet, however long
   }
 
   expect heard == labels
+}
+
+// On this network nothing is left to chance, so the two runs can be compared tick for tick.
+test "skipping a stall changes nothing that's reported" (orders: Orders) {
+  planned = script_of(orders, each(1, 7))
+  network = Network { seed: 1, max_delay: 1, loss: 0, repeats: 0 }
+  skipping = run(planned, network, patience: 0)
+  plain = run(planned, network, patience: Size.largest())
+  expect report.render(skipping, planned.names) == report.render(plain, planned.names)
 }
 
 type LoneOrder = work(u8) | checkpoint | crash(Pause) | disk_full(Pause)
