@@ -136,6 +136,7 @@ pub fn Checkpoints.handle(
     @tentative is none and not result.has_committed
   }
 
+  claim has_space or @tentative is none or identical(@tentative, old @tentative)
   claim steps.vouches_for_all(self, result.messages)
 
   var out = Output {}

@@ -78,6 +78,14 @@ pub fn Node.apply(edit self, input: Input) -> Output {
     steps.commits_nothing(old @checkpoints, @checkpoints)
   }
 
+  // Rule 2: no timer, disk or restart makes a running node pause, or any node save.
+  claim if old @is_running() and input is not :begin_checkpoint | :crash { @is_running() }
+  claim (old self).saves_only_if(self, input is :begin_checkpoint)
+
+  // The other claims go by these two, so they have to be what the inputs have made them.
+  claim @has_space == if input is :disk(has_space) { has_space } else { old @has_space }
+  claim if @has_crashed() { old @has_crashed() or input is :crash }
+
   // Rule 3.
   claim if input is not :crash and (old self).is_unaffected(0, none) {
     @live.steps >= old @live.steps
@@ -137,6 +145,8 @@ pub fn Node.handle(edit self, from: NodeId, body: Body) -> Output {
   }
 
   claim if (old self).is_unaffected(from, body) { @live.steps >= old @live.steps }
+  claim (old self).saves_only_if(self, (old self).is_concerned_by(from, body))
+  claim @has_space == old @has_space and (old @has_crashed() or not @has_crashed())
 
   var out = Output {}
   if @mode is :down { return out }
@@ -170,6 +180,7 @@ fn Node.catch_up(edit self, edit out: Output) {
   claim identical(@checkpoints, old @checkpoints) and @is_well_formed() and @vouches_for(out)
   claim (old self).responds(self, 0, none)
   claim if (old self).is_unaffected(0, none) { @live.steps >= old @live.steps }
+  claim old @has_crashed() or not @has_crashed()
 
   if @mode is :down or @checkpoints.tentative is not none { return }
   if @mode is :restarted { @roll_back(@last_crash(), none, edit out) }

@@ -96,6 +96,14 @@ pub spec fn Node.is_unaffected(self, from: NodeId, body: Body?) -> Bool {
     and every peer: NodeId { not @end(peer).is_undone_by(@end(peer).held) }
 }
 
+// The node saves a new tentative checkpoint only if it's called for and there's space, and what it
+// saves is its whole current state.
+spec fn Node.saves_only_if(self, after: Node, is_called_for: Bool) -> Bool {
+  after.checkpoints.tentative is not some(held)
+    or identical(@checkpoints.tentative, some(held))
+    or (is_called_for and @has_space and identical(held.state, @live))
+}
+
 // From a crash until the rollback that follows it.
 pub spec fn Node.has_crashed(self) -> Bool { @mode is :down | :restarted }
 
