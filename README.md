@@ -55,7 +55,8 @@ checkpoint counts as committed once its round's leader has decided so.
   the disk is the leader's own. When a round commits, the checkpoints of all the members that its
   leader counted change at once, and no others. A leader that has space, and has received nothing
   since its checkpoint, commits its current state at once and alone.
-- A message that's in a node's committed checkpoint is in all its later ones.
+- A message that's in a node's committed checkpoint is in all its later ones. One that was sent to it,
+  and is neither in that checkpoint nor undone, is still in its sender's log to be replayed.
 - A rollback restores the committed checkpoint, and never while the node is in doubt about a newer one.
 - Whenever a node is running, what each other node has received from it is the start of what it has
   sent: nothing is repeated, skipped, reordered or left over from before a rollback.
@@ -79,7 +80,8 @@ Reading the script, the simulated clock and network, and the order of a node's w
 tested too. So is that skipping ahead changes no report, on a network with nothing left to chance.
 
 ## What's checked at run time
-That a link's log still has every message that a replay needs is checked at each rollback.
+That a replay is asked to start from a message that the log has, or from its end, is checked at each
+rollback.
 
 ## Speed
 A million messages take a second or two. While nodes only repeat themselves, waiting for one that's

@@ -20,6 +20,7 @@ pub spec fn is_harmless(from: End, to: End, body: Body?) -> Bool {
 pub spec fn agree(sender: End, receiver: End) -> Bool {
   known = receiver.peer_generation
   (known == sender.generation or (known < sender.generation and sender.is_frozen))
+    and sender.forgotten <= receiver.saved_heard
     and (every number, payload in receiver.heard { sender.explains(known, number, payload) })
     and (every number, payload in receiver.inbox { sender.explains(known, number, payload) })
     and (receiver.held is not some(notice)

@@ -33,6 +33,14 @@ pub type Cluster {
     }
   }
 
+  // Rule 4: a committed checkpoint stays usable, since each message that it hasn't received is
+  // still in its sender's log, to be replayed.
+  claim every sender in 0..@nodes.size {
+    every receiver in 0..@nodes.size {
+      @nodes[sender].link_to(receiver).log_start <= saved_receipts(@nodes, receiver, sender).size
+    }
+  }
+
   // Rule 5: what a running node has sent is received once and in order, as far as it's received.
   claim every sender in 0..@nodes.size {
     every receiver in 0..@nodes.size {

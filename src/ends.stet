@@ -8,11 +8,12 @@ pub spec data End {
   generation: Int,
   said: List<Payload>,
   saved_said: Int,  // How many of those the node's committed checkpoint has.
+  forgotten: Size,  // How many of them its log no longer has.
   // It has rolled back or must, and sends nothing new until the peer replies to its notice.
   is_frozen: Bool,
   peer_generation: Int,
   heard: List<Payload>,
-  saved_heard: Int,
+  saved_heard: Size,
   latest_heard: Size,  // The same for its tentative checkpoint, if it has one.
   inbox: Map<Size, Payload>,
   held: Notice?,
@@ -33,9 +34,13 @@ pub spec fn End.explains(self, generation: Int, number: Int, payload: Payload) -
 // Whether a packet tells the truth about the end that sends it.
 pub spec fn End.vouches_for(self, body: Body) -> Bool {
   match body {
-    :link(message) => message.content is not :data(number, payload)
-      or @explains(message.sender_generation, number, payload)
-    :rollback(:notice(notice)) => notice.generation <= @generation and notice.sent == @saved_said
+    :link(message) => match message.content {
+      :data(number, payload) => @explains(message.sender_generation, number, payload)
+      :ack(_, saved) => saved <= @saved_heard
+    }
+    :rollback(:notice(notice)) => notice.generation <= @generation
+      and notice.sent == @saved_said
+      and notice.received <= @saved_heard
     :rollback(:reply(generation, _)) => generation <= @peer_generation
     else => true
   }
@@ -101,9 +106,34 @@ spec fn may_hear(a: End, b: End, body: Body?) -> Bool {
       or b.has_followed(notice_in(body)))
 }
 
+// How many messages a notice that the end hasn't followed yet says that the peer has saved.
+spec fn End.saved_by_notice(self, news: Notice?) -> Int {
+  if news is some(notice) and notice.generation > @peer_generation { notice.received } else { 0 }
+}
+
+// The same for an acknowledgment from the peer's generation.
+spec fn End.saved_by_ack(self, body: Body?) -> Int {
+  if body is some(:link(message))
+      and message.sender_generation == @peer_generation
+      and message.content is :ack(_, saved) {
+    saved
+  } else {
+    0
+  }
+}
+
+// It forgets only what the peer says that it has saved, and never unsaves what it has heard.
+spec fn may_forget(a: End, b: End, body: Body?) -> Bool {
+  b.saved_heard >= a.saved_heard
+    and (b.forgotten <= a.forgotten
+      or b.forgotten <= a.saved_by_ack(body)
+      or b.forgotten <= a.saved_by_notice(notice_in(body))
+      or b.forgotten <= a.saved_by_notice(a.held))
+}
+
 // Any step but a send.
 pub spec fn responds(a: End, b: End, body: Body?) -> Bool {
-  may_undo(a, b, body) and may_hear(a, b, body)
+  may_undo(a, b, body) and may_hear(a, b, body) and may_forget(a, b, body)
 }
 
 pub spec fn sends(a: End, b: End, payload: Payload) -> Bool {

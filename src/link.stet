@@ -20,7 +20,7 @@ pub type Link {
   pub readonly generation: Size = 0,
   pub readonly peer_generation: Size = 0,
   log: Deque<Payload> = Deque(),
-  log_start: Size = 0,  // The number of the first message in the log.
+  pub readonly log_start: Size = 0,  // The number of the first message in the log.
   // These are lost in a crash.
   pub readonly acknowledged: Size = 0,
   transmitted: Size = 0,
@@ -36,9 +36,10 @@ pub type Link {
 // Each message carries just what was sent under its number, in this generation.
 pub spec fn Link.vouches_for(self, messages: [Message]) -> Bool {
   every message in messages {
-    if message.content is :data(number, payload) {
-      message.sender_generation == @generation and number < @said.size and @said[number] == payload
-    }
+    message.content is :data(number, payload)
+      and message.sender_generation == @generation
+      and number < @said.size
+      and @said[number] == payload
   }
 }
 
@@ -53,13 +54,17 @@ pub spec fn Link.receives_like(self, other: Link) -> Bool {
 }
 
 pub spec fn Link.is_like(self, other: Link) -> Bool {
-  @sends_like(other) and @receives_like(other) and @acknowledged == other.acknowledged
+  @sends_like(other)
+    and @receives_like(other)
+    and @acknowledged == other.acknowledged
+    and @log_start == other.log_start
 }
 
 pub spec fn Link.is_rolled_back(self, before: Link, sent: Size, received: Size) -> Bool {
   sent <= before.said.size
     and @said == before.said[..sent]
     and @heard == before.heard[..min(received, before.heard.size)]
+    and @log_start == before.log_start
     and @generation == before.generation + 1
     and @peer_generation == before.peer_generation
     and identical(@inbox, before.inbox)
@@ -77,6 +82,7 @@ pub fn Link.is_waiting(self) -> Bool {
 
 pub fn Link.send(edit self, payload: Payload) -> List<Message> {
   claim @said == old @said + [payload] and @generation == old @generation
+  claim @log_start == old @log_start
   claim @receives_like(old self) and @vouches_for(result)
 
   @log.push_back(payload)
@@ -107,8 +113,12 @@ fn Link.transmit(edit self) -> List<Message> {
 // Handles a packet from the peer, and returns the replies. The node has `received` of the peer's
 // messages, and `saved` of those are in its committed checkpoint.
 pub fn Link.handle(edit self, message: Message, received: Size, saved: Size) -> List<Message> {
-  claim @sends_like(old self) and @vouches_for(result)
+  claim @sends_like(old self) and (@vouches_for(result) or result == [@ack(received, saved)])
   claim @peer_generation == old @peer_generation and @heard == old @heard
+  claim @log_start == old @log_start
+    or (message.sender_generation == @peer_generation
+      and message.content is :ack(_, peer_saved)
+      and @log_start == peer_saved)
   claim every number, payload in @inbox {
     (old @inbox).get(number) == payload
       or (message.sender_generation == @peer_generation
@@ -177,6 +187,7 @@ pub fn Link.follow_peer(edit self, generation: Size, received: Size) -> List<Mes
   require generation > @peer_generation and @log_start <= received <= @sent()
   claim @sends_like(old self) and @vouches_for(result)
   claim @peer_generation == generation and @heard == old @heard and @inbox.is_empty()
+  claim @log_start == received
 
   @peer_generation = generation
   @inbox.clear()  // The peer sends again whichever of these it hasn't undone.
@@ -187,7 +198,8 @@ pub fn Link.follow_peer(edit self, generation: Size, received: Size) -> List<Mes
 
 // The peer never rolls back past its committed checkpoint, so it won't need these again.
 fn Link.forget_before(edit self, saved: Size) {
-  claim @is_like(old self)
+  claim @sends_like(old self) and @receives_like(old self) and @acknowledged == old @acknowledged
+  claim @log_start == max(old @log_start, saved)
 
   while @log_start < saved {
     _ = @log.pop_front() else panic("a peer saves only what was sent to it")

@@ -290,6 +290,7 @@ fn Node.receive_from(edit self, peer: NodeId, edit out: Output) {
 
     invariant @link_to(peer).sends_like((old self).link_to(peer))
     invariant @link_to(peer).acknowledged == (old self).link_to(peer).acknowledged
+    invariant @link_to(peer).log_start == (old self).link_to(peer).log_start
     invariant @link_to(peer).heard.size == received >= before
     invariant (old self).reports_receipts(self, peer, old out, out)
     invariant ends.responds((old self).end(peer), @end(peer), none)
@@ -327,6 +328,7 @@ fn Node.crash(edit self, edit out: Output) {
     @link_to(peer).sends_like((old self).link_to(peer))
       and @link_to(peer).heard == (old self).link_to(peer).heard
       and @link_to(peer).peer_generation == (old self).link_to(peer).peer_generation
+      and @link_to(peer).log_start == (old self).link_to(peer).log_start
       and @link_to(peer).inbox.is_empty()
   }
 
@@ -367,6 +369,7 @@ fn Node.roll_back(edit self, cause: Crash, parent: Parent?, edit out: Output) {
           and notices.get(other) is some(notice)
           and notice.generation == @link_to(other).generation
           and notice.sent == @live.sent.of(other)
+          and notice.received == @live.received.of(other)
       } else {
         identical(@link_to(other), (old self).link_to(other)) and not notices.has(other)
       }

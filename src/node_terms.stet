@@ -40,6 +40,7 @@ pub spec fn Node.end(self, peer: NodeId) -> End {
     generation: link.generation,
     said: link.said,
     saved_said: @checkpoints.committed.sent.of(peer),
+    forgotten: link.log_start,
     is_frozen: @is_frozen_for(peer),
     peer_generation: link.peer_generation,
     heard: link.heard,
@@ -54,6 +55,7 @@ spec fn Node.has_true_notices(self) -> Bool {
   @mode is not :recovering(recovery) or every peer, notice in recovery.notices {
     notice.generation == @link_to(peer).generation
       and notice.sent == @checkpoints.committed.sent.of(peer)
+      and notice.received == @checkpoints.committed.received.of(peer)
   }
 }
 

@@ -9,7 +9,7 @@ proof fn ends_keep_agreeing(
   to_sender: Body?,
   to_receiver: Body?,
 ) {
-  require agree(sender, receiver) and next_sender.is_well_formed()
+  require agree(sender, receiver) and agree(receiver, sender) and next_sender.is_well_formed()
   require ends.moves(sender, next_sender, to_sender) and is_harmless(receiver, sender, to_sender)
   require ends.moves(receiver, next_receiver, to_receiver)
     and is_harmless(sender, receiver, to_receiver)

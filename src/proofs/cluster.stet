@@ -58,6 +58,15 @@ proof fn step_keeps_messages(
 
   claim every sender in 0..after.size {
     every receiver in 0..after.size {
+      after[sender].link_to(receiver).log_start <= saved_receipts(after, receiver, sender).size
+    }
+  } by {
+    prove agreement.agree(after[sender].end(receiver), after[receiver].end(sender))
+    counts_fit(after, receiver, sender)
+  }
+
+  claim every sender in 0..after.size {
+    every receiver in 0..after.size {
       if after[sender].is_running() {
         after[receiver].link_to(sender).heard.is_prefix_of(after[sender].link_to(receiver).said)
       }
