@@ -62,7 +62,6 @@ proof fn step_keeps_messages(
     }
   } by {
     prove agreement.agree(after[sender].end(receiver), after[receiver].end(sender))
-    counts_fit(after, receiver, sender)
   }
 
   claim every sender in 0..after.size {
