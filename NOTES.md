@@ -6,8 +6,15 @@
   heard yet stays paused, and restores nothing until it has.
 - **Does "left alone" rule out even being asked?** Only the sender knows whether a message is in its
   checkpoint, and only the receiver knows whether one arrived. So a direct neighbor may be asked, and
-  answers without pausing, saving or rolling back.
+  answers without pausing, saving or rolling back. If that neighbor is down, a checkpoint is discarded
+  with "no answer", even though the neighbor's own checkpoint has all that was needed. Nodes could
+  announce each checkpoint to their receivers, which would avoid most of those, for more packets.
+- **May one node's long crash hold up others?** Here it can. A member waits for a leader that's down,
+  and a rollback waits for a neighbor that's down, even one that will lose nothing. Members could ask
+  each other for the verdict, which would shorten some of those waits, but not all.
 - **Is a failed attempt tried again?** Not here: it's reported, and the next one starts afresh.
+- **Should some names be refused?** Here any word is a name, so a node called `none` or `a,b` makes the
+  report's lists ambiguous, and names that differ only in control characters print alike.
 
 ## Rules that must always hold
 1. The committed checkpoints never show a message as received that was not yet sent.

@@ -18,7 +18,8 @@ The first run prints [examples/bank.out](examples/bank.out), which includes:
 
 A packet takes from 1 to `--max-delay` ticks, so packets overtake each other. `--loss` and
 `--repeats` are percentages of packets. The same script and options always give the same run. The
-exit code is 1 for a mistake in the script, and 2 for a wrong option or a file that can't be read.
+exit code is 1 for a mistake in the script, 2 for a wrong option or a file that can't be read, and 3 if
+the report can't be written.
 
 ## Scripts
 A script is a file or standard input. It begins with `nodes NAME...`, and each other line is
@@ -48,7 +49,10 @@ checkpoint counts as committed once its round's leader has decided so.
   sender's committed checkpoint has sent to it: the very same messages, in the same order, and never an
   undone one whose number was used again.
 - A packet makes a running node pause, save or lose steps only if it's a request for messages that
-  the node hasn't saved, or a notice that undoes messages that it has received.
+  the node hasn't saved, or a notice that undoes messages that it has received. No timer,
+  restart or full disk makes it pause.
+- A node saves only for such a request or for its own `checkpoint`, and only if its disk has space.
+  What it saves is its whole state at that moment.
 - A node, running or paused, loses steps only if it has crashed, or has received a message whose
   sending is undone at that moment.
 - No refusal, timeout, crash, restart or full disk changes any node's committed checkpoint, even if
@@ -88,3 +92,5 @@ A million messages take a second or two. While nodes only repeat themselves, wai
 down, the clock skips ahead to just before the next line or the end of a fault. Other retries are all
 simulated, so a rollback and a checkpoint along a chain of 4,000 nodes take about seven seconds, and
 twice the nodes take four times as long.
+
+slow/many_steps.sh tries the largest counts of steps. It's too slow for the gate, so run it by hand.
