@@ -1,18 +1,6 @@
 # Notes
 
 ## Open questions about the spec
-- **When is a checkpoint "committed"?** Nodes can't all hear a decision at the same moment. Here it's
-  committed for every member once the round's leader has written its decision. A member that hasn't
-  heard yet stays paused, and restores nothing until it has.
-- **Does "left alone" rule out even being asked?** Only the sender knows whether a message is in its
-  checkpoint, and only the receiver knows whether one arrived. So a direct neighbor may be asked, and
-  answers without pausing, saving or rolling back. If that neighbor is down, a checkpoint is discarded
-  with "no answer", even though the neighbor's own checkpoint has all that was needed. Nodes could
-  announce each checkpoint to their receivers, which would avoid most of those, for more packets.
-- **May one node's long crash hold up others?** Here it can. A member waits for a leader that's down,
-  and a rollback waits for a neighbor that's down, even one that will lose nothing. Members could ask
-  each other for the verdict, which would shorten some of those waits, but not all.
-- **Is a failed attempt tried again?** Not here: it's reported, and the next one starts afresh.
 - **Should some names be refused?** Here any word is a name, so a node called `none` or `a,b` makes the
   report's lists ambiguous, and names that differ only in control characters print alike.
 
@@ -29,6 +17,12 @@
 
 ## Other rules that a user would notice
 - Every node starts with an empty committed checkpoint.
+- A checkpoint is committed, for every member, once its leader has written its decision. A member
+  that hasn't heard yet stays paused, and restores nothing until it has.
+- A neighbor that's only asked counts as left alone: it answers without pausing, saving or rolling
+  back. If it's down, the attempt may be discarded with "no answer", even when it had saved all that
+  was needed. Nodes don't announce their checkpoints.
+- A `checkpoint` line makes one attempt.
 - A node that's down or in a round takes no steps. Its lines, checkpoints included, wait their turn,
   so a checkpoint saves the node's earlier lines and none of its later ones.
 - Work and sends take no time. After a rollback, a node does its lost ones again, and those sends are
@@ -42,9 +36,9 @@
   row with no new answer, and names the silent nodes in the order of the `nodes` line.
 - A discarded round's participants are the nodes that saved for it, even after it was discarded.
 - A member that hasn't heard the verdict waits for its leader, even while that's down. A rollback waits
-  for the nodes that its members have talked to since their checkpoints, and for no others. Talk that an
-  earlier rollback has finished undoing doesn't count, and a neighbor that it doesn't affect answers
-  even from inside a checkpoint round.
+  for the nodes that its members have talked to since their checkpoints, even while those are down, and
+  for no others. Talk that an earlier rollback has finished undoing doesn't count, and a neighbor that
+  it doesn't affect answers even from inside a checkpoint round.
 - When crashes overlap, a node may roll back more than once. Each rollback is listed under the crash
   that reached it.
 - A crash of a node that's already down only keeps it down until the later of the two ends. In

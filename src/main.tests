@@ -11,6 +11,12 @@ fn with_tool(scene: fn()) {
 // Runs a script on a network where every packet takes one tick.
 fn output_of(lines: [Str]) -> Text { run_command("--max-delay 1", input: lines.join("\n")).stdout }
 
+fn expect_report(options: Str, input: Str, expected: Str) {
+  with_tool(() => {
+    expect run_command(options, input: input) == CommandResult { stdout: "{expected}\n" }
+  })
+}
+
 test "the example prints its participants, replayed messages and lost steps" with scenarios {
   with_tool(() => {
     expect run_command("bank.txt") == CommandResult { stdout: bank_report.utf8_lossy() }
@@ -62,6 +68,46 @@ test "a leader gives up at its ninth retry, and names every node that was silent
     expect run_command("--max-delay {max_delay}", input: input).stdout
       .contains("discarded at tick {tick} (no answer from b, c)\n")
   })
+}
+
+test "a neighbor that's down fails an attempt, though it had saved enough" with scenarios {
+  input = """
+    nodes driver rates
+    0 rates send driver today
+    5 rates checkpoint
+    10 rates crash 5000
+    30 driver checkpoint
+    5020 driver checkpoint
+    """
+
+  expected = """
+    tick 5: rates wants a checkpoint
+      participants: rates
+      left alone:   driver
+      outcome:      committed at tick 5
+
+    tick 10: rates crashes
+      rolled back:  rates
+      left alone:   driver
+      lost steps:   rates 0
+      replayed:     none
+
+    tick 30: driver wants a checkpoint
+      participants: driver
+      left alone:   rates
+      outcome:      discarded at tick 57 (no answer from rates)
+
+    tick 5020: driver wants a checkpoint
+      participants: driver
+      left alone:   rates
+      outcome:      committed at tick 5022
+
+    node    steps  checkpoints  rollbacks  lost steps
+    driver      1            1          0           0
+    rates       1            1          1           0
+    """
+
+  expect_report("--max-delay 1", input, expected)
 }
 
 test "a node can crash again while it waits for a verdict" with scenarios {
