@@ -126,6 +126,48 @@ test "a script can't put control characters on the terminal" with scenarios {
   })
 }
 
+test "a name that would make the report misleading is refused" with scenarios {
+  (input, message) = each(
+    ("nodes a none\n5 a checkpoint\n", "line 1: `none` can't be a name, since it means no nodes"),
+    (
+      "# A list, as one would write it in a sentence.\nnodes driver, proxy, ledger\n5 ledger checkpoint\n",
+      "line 2: `driver,` can't be a name, since it has a comma",
+    ),
+    (
+      "\n\nnodes a\u{1} a\u{2} b\n5 b checkpoint\n",
+      "line 3: `a\\x01` can't be a name, since it has an unprintable character",
+    ),
+  )
+
+  with_tool(() => {
+    expect run_command("", input: input)
+      == CommandResult { exit_code: 1, stderr: "checkpoints: {message}\n" }
+  })
+}
+
+test "names that only resemble those are valid, and so is any label or comment" with scenarios {
+  input = """
+    nodes None nonesuch café # none, really
+    0 None send nonesuch none, thanks
+    5 nonesuch crash 1
+    """
+
+  expected = """
+    tick 5: nonesuch crashes
+      rolled back:  nonesuch
+      left alone:   None, café
+      lost steps:   nonesuch 1
+      replayed:     None -> nonesuch: none, thanks
+
+    node      steps  checkpoints  rollbacks  lost steps
+    None          1            0          0           0
+    nonesuch      1            0          1           1
+    café          0            0          0           0
+    """
+
+  expect_report("--max-delay 1", input, expected)
+}
+
 test "each mistake has its exit code" with scenarios {
   with_tool(() => {
     expect run_command("", input: "nodes a\n1 b checkpoint") == CommandResult {
