@@ -255,3 +255,36 @@ fn try_busy_run(seed: Int) {
 test "the totals of a busy run add up" (seed: Int) { try_busy_run(seed) }
 
 test "the totals of a busy run add up, for a fixed range of seeds" { try_busy_run(each(0..40)) }
+
+fn read_list(line: Str) -> List<Text> {
+  (_, some(list)) = line.cut(':') else panic("a field has a title")
+  if list.trim() == "none" { [] } else { list.split(',').map(name => Text(name.trim())) }
+}
+
+// Whether a reader gets just this name back, from a list that has only it and from the totals.
+fn reads_back(name: Str) -> Bool {
+  network = Network { seed: 1, max_delay: 1, loss: 0, repeats: 0 }
+  record = simulation.run(script.parse("nodes leader other\n0 leader checkpoint"), network)
+  lines = render(record, ["leader", name]).lines().map(line => Text(line))
+  read_list(lines[2]) == [name] and lines[lines.size - 1].cut(' ').0 == name
+}
+
+fn try_name(name: Str) {
+  if name.words().list() != [name] or name.starts_with("#") { return }  // It isn't one word.
+  if reads_back(name) {
+    expect script.parse("nodes {name}").names == [name]
+  } else {
+    expect script.parse("nodes {name}") fails script.Error { line_number: 1, .. }
+  }
+}
+
+test "a name is accepted just if it can be read back from the report" (start: Text, char: Char) {
+  try_name(each(start, "{start}{char}", "{char}{start}", "{start}none", "{start}None"))
+}
+
+// These include every control character, separator and direction mark.
+test "a name is accepted just if it can be read back, for each of the first 12,288 characters" {
+  for code in 0..0x3000 {
+    try_name("a{Char.of(u32(code)) else panic("this is a character")}b")
+  }
+}
