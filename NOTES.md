@@ -1,8 +1,7 @@
 # Notes
 
 ## Open questions about the spec
-- **Should some names be refused?** Here any word is a name, so a node called `none` or `a,b` makes the
-  report's lists ambiguous, and names that differ only in control characters print alike.
+None.
 
 ## Rules that must always hold
 1. The committed checkpoints never show a message as received that was not yet sent.
@@ -14,6 +13,8 @@
 5. Crashes neither lose nor repeat a message. When the run ends, each node has received just what the
    others have sent it, once and in order.
 6. Nobody stays paused for good, once the crashed nodes are back and packets get through.
+7. A node's name prints just as the script wrote it, and each list of nodes in the report can be read
+   in only one way.
 
 ## Other rules that a user would notice
 - Every node starts with an empty committed checkpoint.
@@ -48,3 +49,5 @@
 - A full disk only stops a node from saving a new tentative checkpoint. One that it has already saved
   can still commit.
 - A script's numbers go from 0 to 4,294,967,295. A node can't send to itself.
+- Of several mistakes on the `nodes` line, the leftmost is reported. A repeated name is a mistake
+  where it's repeated.

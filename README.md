@@ -23,7 +23,9 @@ the report can't be written.
 
 ## Scripts
 A script is a file or standard input. It begins with `nodes NAME...`, and each other line is
-`TICK NODE COMMAND`. A word that starts with `#` begins a comment.
+`TICK NODE COMMAND`. A word that starts with `#` begins a comment. A name can't be `none`, or have a
+comma or an unprintable character: a control character, a line or paragraph separator, or a mark that
+changes the direction of text.
 
 | Command | The node |
 |-|-|

@@ -121,7 +121,7 @@ test "a node can crash again while it waits for a verdict" with scenarios {
 
 test "a script can't put control characters on the terminal" with scenarios {
   with_tool(() => {
-    text = output_of(["nodes a\u{1b} b", "0 a\u{1b} send b \u{1b}[2J", "5 b crash 1"])
+    text = output_of(["nodes a b", "0 a send b \u{1b}[2J", "5 b crash 1"])
     expect text.contains("[2J") and not text.contains("\u{1b}")
   })
 }
@@ -142,6 +142,16 @@ test "a name that would make the report misleading is refused" with scenarios {
   with_tool(() => {
     expect run_command("", input: input)
       == CommandResult { exit_code: 1, stderr: "checkpoints: {message}\n" }
+  })
+}
+
+test "the line that refuses a name is safe to show" with scenarios {
+  char = each("\u{0}", "\u{b}", "\u{1b}[31m", "\u{7f}", "\u{9b}", "\u{61c}", "\u{2028}", "\u{202e}")
+  name = each("a{char}", "a,{char}")
+  with_tool(() => {
+    result = run_command("", input: "nodes {name}")
+    expect result.exit_code == 1 and result.stderr.starts_with("checkpoints: line 1: `a")
+    expect result.stderr.char_list().filter(shown => shown.is_unsafe_to_print()) == ['\n']
   })
 }
 

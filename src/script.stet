@@ -17,6 +17,9 @@ pub type Problem =
   | not_utf8
   | no_nodes
   | repeated_node(Text)
+  | named_none
+  | comma_in_name(Text)
+  | unprintable_name(Text)
   | unknown_node(Text)
   | bad_number(Text)
   | bad_command
@@ -29,6 +32,9 @@ pub fn Error.message(self) -> Text {
     :not_utf8 => "this isn't UTF-8"
     :no_nodes => "a script begins with `nodes` and their names"
     :repeated_node(name) => "`{name}` is named twice"
+    :named_none => "`none` can't be a name, since it means no nodes"
+    :comma_in_name(name) => "`{name}` can't be a name, since it has a comma"
+    :unprintable_name(name) => "`{name}` can't be a name, since it has an unprintable character"
     :unknown_node(name) => "`{name}` isn't on the `nodes` line"
     :bad_number(word) => "`{word}` isn't a whole number from 0 to {u32.max_value()}"
     :bad_command =>
@@ -46,8 +52,14 @@ pub fn parse(input: [u8]) -> Script {
     line_number += 1
     {
       words = words_of(line)
-      if words.is_empty() { continue }
-      if ids.is_empty() { ids = parse_nodes(words) } else { lines.push(parse_line(words, ids)) }
+      is_nodes_line = ids.is_empty() and words is ["nodes", _, ..]
+
+      // The leftmost mistake is reported, and these names are to the left of any bad byte.
+      if is_nodes_line { ids = parse_names(words[1..]) }
+      if line.utf8() is none { fail Problem.not_utf8 }
+      if is_nodes_line or words.is_empty() { continue }
+      if ids.is_empty() { fail Problem.no_nodes }
+      lines.push(parse_line(words, ids))
     } catch problem {
       fail Error { line_number, problem }
     }
@@ -58,11 +70,11 @@ pub fn parse(input: [u8]) -> Script {
   Script { names: ids.keys(), lines }
 }
 
-// A word that begins with # begins a comment.
+// Stops at a word that isn't UTF-8, or that begins a comment with #.
 fn words_of(line: [u8]) -> List<Str> {
-  text = line.utf8() else fail Problem.not_utf8
   var words = List<Str>()
-  for word in text.words() {
+  for bytes in line.words() {
+    word = bytes.utf8() else break
     if word.starts_with("#") { break }
     words.push(word)
   }
@@ -70,15 +82,24 @@ fn words_of(line: [u8]) -> List<Str> {
   words
 }
 
-fn parse_nodes(words: [Str]) -> Map<Text, NodeId> {
-  ["nodes", _, ..] = words else fail Problem.no_nodes
+fn parse_names(names: [Str]) -> Map<Text, NodeId> {
   var ids = Map<Text, NodeId>()
-  for id, name in words[1..] {
+  for id, name in names {
+    check_name(name)
     if ids.has(name) { fail Problem.repeated_node(name) }
     ids[name] = id
   }
 
   ids
+}
+
+// A name has to print as it's written, and be told apart in the report's lists.
+fn check_name(name: Str) {
+  if name == "none" { fail Problem.named_none }
+  for char in name.chars {
+    if char == ',' { fail Problem.comma_in_name(name) }
+    if char.is_unsafe_to_print() { fail Problem.unprintable_name(name) }
+  }
 }
 
 fn parse_line(words: [Str], ids: Map<Text, NodeId>) -> Line {

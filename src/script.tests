@@ -46,7 +46,23 @@ test error_in {
   "nodes a\n1 a send a hi"        => "line 2: a node can't send to itself"
   "nodes a\n-1 a work 2"          => "line 2: `-1` isn't a whole number from 0 to 4294967295"
   "nodes a\n1 a crash 4294967296" => "line 2: `4294967296` isn't a whole number from 0 to 4294967295"
+  concat(["nodes a # ", [0xff]])  => "line 1: this isn't UTF-8"
   [0xff]                          => "line 1: this isn't UTF-8"
+}
+
+test "of several mistakes on the `nodes` line, the leftmost is reported" {
+  mistakes: List<(List<u8>, Problem)> = [
+    (concat(["a"]), :repeated_node("a")),
+    (concat(["none"]), :named_none),
+    (concat(["b,\u{7}"]), :comma_in_name("b,\u{7}")),
+    (concat(["c\u{7},"]), :unprintable_name("c\u{7},")),
+    ([0xff], :not_utf8),
+  ]
+
+  (first, problem) = each(mistakes)
+  (second, _) = each(mistakes)
+  expect error_in(concat(["nodes a ", first, " z ", second]))
+    == Error { line_number: 1, problem }.message()
 }
 
 test "a line with missing or extra words is refused" {
