@@ -15,6 +15,8 @@ None.
 6. Nobody stays paused for good, once the crashed nodes are back and packets get through.
 7. A node's name prints just as the script wrote it, and each list of nodes in the report can be read
    in only one way.
+8. However long a wait was, the nodes pick up on time when it ends, and skipping ahead changes no
+   report on a network with nothing left to chance.
 
 ## Other rules that a user would notice
 - Every node starts with an empty committed checkpoint.

@@ -110,6 +110,35 @@ test "a neighbor that's down fails an attempt, though it had saved enough" with 
   expect_report("--max-delay 1", input, expected)
 }
 
+test "a node gets its message soon after a long crash, on a slow network" with scenarios {
+  input = """
+    nodes a b
+    0 b crash 100000
+    1 a send b hello
+    100020 b crash 1
+    """
+
+  expected = """
+    tick 0: b crashes
+      rolled back:  b
+      left alone:   a
+      lost steps:   b 0
+      replayed:     none
+
+    tick 100020: b crashes
+      rolled back:  b
+      left alone:   a
+      lost steps:   b 1
+      replayed:     a -> b: hello
+
+    node  steps  checkpoints  rollbacks  lost steps
+    a         1            0          0           0
+    b         1            0          2           1
+    """
+
+  expect_report("--max-delay 5", input, expected)
+}
+
 test "a node can crash again while it waits for a verdict" with scenarios {
   with_tool(() => {
     // The verdict arrives at tick 8, while b is down.

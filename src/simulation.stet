@@ -17,7 +17,13 @@ pub type Delay = u32 where it >= 1
 // A network that lost everything would never let a run end.
 pub type Percent = Int where 0 <= it <= 99
 
-pub data Network { seed: Int, max_delay: Delay, loss: Percent, repeats: Percent }
+pub data Network {
+  seed: Int,
+  max_delay: Delay,
+  loss: Percent,
+  repeats: Percent,
+  min_delay: Delay = 1,  // Tests raise it, for long delays that leave nothing to chance.
+} where min_delay <= max_delay
 
 // Long enough for a round trip.
 fn Network.retry_period(self) -> Int { 2 * Int(@max_delay) + 1 }
@@ -220,5 +226,9 @@ fn Simulation.absorb(edit self, reaction: Reaction) {
 }
 
 fn Simulation.schedule_arrival(edit self, ticket: Ticket, will_repeat: Bool) {
-  @schedule(1 + @rng.below(@network.max_delay), :arrival(ticket, will_repeat))
+  @schedule(@draw_delay(), :arrival(ticket, will_repeat))
+}
+
+fn Simulation.draw_delay(edit self) -> Int {
+  @network.min_delay + @rng.below(@network.max_delay - @network.min_delay + 1)
 }

@@ -167,11 +167,69 @@ test "a run ends as it would have with no crash and no lost packet, however long
 
 // On this network nothing is left to chance, so the two runs can be compared tick for tick.
 test "skipping a stall changes nothing that's reported" (orders: Orders) {
-  planned = script_of(orders, each(1, 7))
-  network = Network { seed: 1, max_delay: 1, loss: 0, repeats: 0 }
+  (delay, stretch) = each((1, 1), (1, 7), (2, 1), (5, 25), (1_000_000, 10_000_000))
+  planned = script_of(orders, u32(stretch))
+  network = Network { seed: 1, min_delay: u32(delay), max_delay: u32(delay), loss: 0, repeats: 0 }
   skipping = run(planned, network, patience: 0)
   plain = run(planned, network, patience: Size.largest())
   expect report.render(skipping, planned.names) == report.render(plain, planned.names)
+}
+
+type Periods = Int where 0 <= it <= 100_000
+
+// A script can't name a tick or a length beyond 32 bits, so the longest delays get fewer periods.
+fn long_wait(network: Network, periods: Periods, extra: u32) -> Int {
+  period = network.retry_period()
+  min(periods * period + extra % period, u32.max_value())
+}
+
+fn first_multiple_from(tick: Int, period: Int) -> Int { max(tick, 0).round_up(period) }
+
+// From tick 0, a's rollback waits for b. Its checkpoint begins as soon as it has b's answer.
+test "however long a node has waited, its first retry that can get through ends the wait" (
+  seed: Int,
+  delay: Delay,
+  periods: Periods,
+  extra: u32,
+) {
+  max_delay = each(delay, 1, 2, 5, 1000)
+  min_delay = each(1, max_delay)
+  network = Network { seed, min_delay, max_delay, loss: 0, repeats: 0 }
+
+  // The message finds b down, so b can answer without rolling back too.
+  back = 1 + max(long_wait(network, each(periods, 5000), extra), max_delay)
+  input = """
+    nodes a b
+    0 b crash 2
+    0 a send b hi
+    0 a crash 0
+    0 a checkpoint
+    1 b crash {back - 1}
+    """
+
+  resumed = run(script.parse(input), network).attempts.values()[0].tick
+
+  period = 2 * Int(max_delay) + 1
+  earliest = first_multiple_from(back - max_delay, period) + 2 * Int(min_delay)
+  latest = first_multiple_from(back - min_delay, period) + 2 * Int(max_delay)
+  expect back < resumed and earliest <= resumed <= latest
+}
+
+// From tick 0, a waits for b to acknowledge. The tick at which it gives up shows when it retries.
+test "however long a node has waited, it retries at the same ticks" (
+  seed: Int,
+  delay: u16,
+  periods: Periods,
+  extra: u32,
+) {
+  max_delay: Delay = each(u32(delay) + 1, 1, 2, 5, 1_000_000)
+  network = Network { seed, max_delay, loss: 0, repeats: each(0, 50) }
+  asked = max_delay + long_wait(network, each(periods, 5000), extra) / 2
+  input = "nodes a b\n0 b send a hi\n0 b crash 4294967295\n0 a send b hi\n{asked} a checkpoint"
+  ending = run(script.parse(input), network).attempts.values()[0].ending
+
+  period = 2 * Int(max_delay) + 1
+  expect ending == Ending { tick: (asked / period + 9) * period, outcome: :timed_out([1]) }
 }
 
 type LoneOrder = work(u8) | checkpoint | crash(Pause) | disk_full(Pause)
