@@ -110,6 +110,81 @@ test "a neighbor that's down fails an attempt, though it had saved enough" with 
   expect_report("--max-delay 1", input, expected)
 }
 
+test "drivers carry on while their proxy is down" with scenarios {
+  input = """
+    nodes proxy d0 d1
+    0 proxy crash 3600000
+    250 d1 send proxy r
+    500 d0 send proxy r
+    750 d0 send proxy r
+    1000 d1 checkpoint
+    3600010 proxy checkpoint
+    """
+
+  expected = """
+    tick 0: proxy crashes
+      rolled back:  proxy
+      left alone:   d0, d1
+      lost steps:   proxy 0
+      replayed:     none
+
+    tick 1000: d1 wants a checkpoint
+      participants: d1
+      left alone:   proxy, d0
+      outcome:      committed at tick 1000
+
+    tick 3600010: proxy wants a checkpoint
+      participants: proxy, d0
+      left alone:   d1
+      outcome:      committed at tick 3600012
+
+    node   steps  checkpoints  rollbacks  lost steps
+    proxy      3            1          1           0
+    d0         2            1          0           0
+    d1         1            1          0           0
+    """
+
+  expect_report("--max-delay 1", input, expected)
+}
+
+test "a driver carries on while its proxy's rollback waits" with scenarios {
+  input = """
+    nodes proxy ledger d0
+    0 proxy send ledger open
+    5 ledger crash 3600000
+    6 proxy crash 1
+    250 d0 send proxy r
+    500 d0 send proxy r
+    3600050 proxy checkpoint
+    """
+
+  expected = """
+    tick 5: ledger crashes
+      rolled back:  ledger
+      left alone:   proxy, d0
+      lost steps:   ledger 1
+      replayed:     none
+
+    tick 6: proxy crashes
+      rolled back:  proxy
+      left alone:   ledger, d0
+      lost steps:   proxy 1
+      replayed:     none
+
+    tick 3600050: proxy wants a checkpoint
+      participants: proxy, d0
+      left alone:   ledger
+      outcome:      committed at tick 3600052
+
+    node    steps  checkpoints  rollbacks  lost steps
+    proxy       3            1          1           1
+    ledger      1            0          1           1
+    d0          2            1          0           0
+    """
+
+  expect_report("--max-delay 1", input, expected)
+}
+
 test "a node gets its message soon after a long crash, on a slow network" with scenarios {
   input = """
     nodes a b
