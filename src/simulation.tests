@@ -175,6 +175,33 @@ test "skipping a stall changes nothing that's reported" (orders: Orders) {
   expect report.render(skipping, planned.names) == report.render(plain, planned.names)
 }
 
+// No drawn fault ends during the bystander's lines, which come long after the others. So whoever is
+// still waiting then is held up, directly or not, by a node that's down.
+test "nodes that wait out a crash cost nothing while the script carries on" (
+  orders: Orders,
+  seed: Int,
+  pause: Pause,
+  loss: MildPercent,
+  repeats: Percent,
+) {
+  lines = script_of(orders, 10_000_000).lines
+  var simulation = Simulation(5, Network { seed, max_delay: pause + 1, loss, repeats })
+  for line in lines {
+    simulation.run_until(line.tick, 1000)
+    simulation.follow(line)
+  }
+
+  var tick = (lines.last()?.tick else 0) + 5_000_000
+  simulation.run_until(tick, 1000)
+  for _ in 0..5 {
+    before = simulation.scheduled_count
+    simulation.follow(Line { tick, node: 4, command: :act(:work(1)) })
+    tick += 250
+    simulation.run_until(tick, 1000)
+    expect simulation.scheduled_count == before + 1  // That's the bystander's own timer.
+  }
+}
+
 type Periods = Int where 0 <= it <= 100_000
 
 // A script can't name a tick or a length beyond 32 bits, so the longest delays get fewer periods.
