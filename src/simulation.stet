@@ -2,6 +2,7 @@
 // been done, and no node is waiting for anything. The same seed always gives the same run.
 import random
 import ./cluster { Cluster, Reaction, Ticket }
+import ./instant { Instant }
 import ./node { Input }
 import ./record { Message, Record }
 import ./script { Action, Line, Script }
@@ -36,18 +37,10 @@ type Happening =
 
 fn Happening.ends_fault(self) -> Bool { self is :crash_over(_) | :disk_full_over(_) }
 
-// A fault is over from the start of the tick that it ends in. Disks come first, since a node that
-// restarts may begin a checkpoint at once.
-table turn_in_tick(happening: Happening) -> Int {
-  :disk_full_over(_)                => 0
-  :crash_over(_)                    => 1
-  :arrival(_, _) or :retry_timer(_) => 2
-}
-
-data Scheduled { tick: Int, order: Int, happening: Happening }
+data Scheduled { at: Instant, order: Int, happening: Happening }
 
 fn is_sooner(a: Scheduled, b: Scheduled) -> Bool {
-  (a.tick, turn_in_tick(a.happening), a.order) < (b.tick, turn_in_tick(b.happening), b.order)
+  if a.at == b.at { a.order < b.order } else { a.at.is_before(b.at) }
 }
 
 // What the script has asked of one node so far.
@@ -67,7 +60,7 @@ type Simulation {
   cluster: Cluster,
   agendas: List<Agenda>,
   record: Record,
-  now: Int = 0,
+  now: Instant = Instant { tick: 0, stage: :line },
   queue: Heap<Scheduled> = Heap(),
   scheduled_count: Int = 0,
 }
@@ -96,7 +89,7 @@ pub fn run(script: Script, network: Network, patience: Size = 1000) -> Record {
 
 fn Simulation.run_until(edit self, tick: Int, patience: Size) {
   var count = 0
-  while @queue.peek() is some(next) and next.tick <= tick {
+  while @queue.peek() is some(next) and next.at.tick <= tick {
     @advance()
     count += 1
 
@@ -112,26 +105,26 @@ fn Simulation.run_until(edit self, tick: Int, patience: Size) {
 // puts their timers and packets off by whole retry periods, until just before that could change.
 fn Simulation.skip_stall(edit self, next_line: Int) {
   fault_ends = @queue.unordered().filter(next => next.happening.ends_fault())
-  first_end = fault_ends.map(next => next.tick).min() else return
+  first_end = fault_ends.map(next => next.at.tick).min() else return
   period = @network.retry_period()
-  periods = (min(first_end, next_line) - @now) / period - settling_periods
+  periods = (min(first_end, next_line) - @now.tick) / period - settling_periods
   if periods <= 0 or not stall.is_stalled(@cluster) { return }
 
   var scheduled = copy @queue.unordered()
   for edit next in scheduled {
-    if not next.happening.ends_fault() { next.tick += periods * period }
+    if not next.happening.ends_fault() { next.at.tick += periods * period }
   }
 
   @queue = Heap.of(scheduled, is_sooner)
 }
 
-fn Simulation.schedule(edit self, after: Int, happening: Happening) {
-  @queue.push(Scheduled { tick: @now + after, order: @scheduled_count, happening }, is_sooner)
+fn Simulation.schedule(edit self, at: Instant, happening: Happening) {
+  @queue.push(Scheduled { at, order: @scheduled_count, happening }, is_sooner)
   @scheduled_count += 1
 }
 
 fn Simulation.follow(edit self, line: Line) {
-  @now = line.tick
+  @now = Instant { tick: line.tick, stage: :line }
   id = line.node
   match line.command {
     :act(action) => @agendas[id].actions.push(action)
@@ -139,12 +132,12 @@ fn Simulation.follow(edit self, line: Line) {
     :crash(ticks) => {
       @agendas[id].crashes_in_force += 1
       @apply(id, :crash)
-      @schedule(ticks, :crash_over(id))
+      @schedule(Instant { tick: @now.tick + ticks, stage: :crash_over }, :crash_over(id))
     }
     :disk_full(ticks) => {
       @agendas[id].disk_fulls_in_force += 1
       @apply(id, :disk(false))
-      @schedule(ticks, :disk_full_over(id))
+      @schedule(Instant { tick: @now.tick + ticks, stage: :disk_full_over }, :disk_full_over(id))
     }
   }
 
@@ -154,7 +147,9 @@ fn Simulation.follow(edit self, line: Line) {
 // Moves the clock to the next thing that's scheduled, and makes it happen.
 fn Simulation.advance(edit self) {
   next = @queue.pop(is_sooner) else panic("something is scheduled")
-  @now = next.tick
+
+  // A fault of no length ends after its line, and the clock doesn't go back for it.
+  if @now.is_before(next.at) { @now = next.at }
   match next.happening {
     :arrival(ticket, will_repeat) => {
       reaction = @cluster.deliver(ticket)
@@ -197,7 +192,8 @@ fn Simulation.attend_to(edit self, id: NodeId) {
 
   if not @agendas[id].has_timer {
     @agendas[id].has_timer = true
-    @schedule(@network.retry_period(), :retry_timer(id))
+    tick = @now.tick + @network.retry_period()
+    @schedule(Instant { tick, stage: :retry_timer, node: id }, :retry_timer(id))
   }
 }
 
@@ -215,7 +211,7 @@ fn Simulation.apply(edit self, id: NodeId, input: Input) { @absorb(@cluster.appl
 
 // Records what a node did, and decides the fate of the packets that it sent.
 fn Simulation.absorb(edit self, reaction: Reaction) {
-  for event in reaction.events { @record.note(@now, reaction.node, event) }
+  for event in reaction.events { @record.note(@now.tick, reaction.node, event) }
   for ticket in reaction.tickets {
     if @rng.below(100) < @network.loss {
       @cluster.drop_packet(ticket)
@@ -226,7 +222,8 @@ fn Simulation.absorb(edit self, reaction: Reaction) {
 }
 
 fn Simulation.schedule_arrival(edit self, ticket: Ticket, will_repeat: Bool) {
-  @schedule(@draw_delay(), :arrival(ticket, will_repeat))
+  delay = @draw_delay()
+  @schedule(@now.arrival(delay), :arrival(ticket, will_repeat))
 }
 
 fn Simulation.draw_delay(edit self) -> Int {

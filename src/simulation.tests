@@ -103,6 +103,11 @@ test "a checkpoint that had to wait saves the lines before it, and not those aft
   expect losses(record).last() == (0, if pause.size == 1 { 100 } else { 101 })
 }
 
+test "retries in one tick go in the order of the `nodes` line, and ahead of new packets" {
+  waiting = ["0 d crash 9", "0 c send d third", "0 b send d second"]
+  expect replays(play(waiting + ["9 a send d new", "20 d crash 1"])) == ["second", "third", "new"]
+}
+
 type Member = Int where 0 <= it <= 3
 type Offset = Int where 1 <= it <= 3
 type Pause = u32 where it <= 6
@@ -344,7 +349,7 @@ test "the network delays, loses and repeats packets as it's told to" {
   var simulation = Simulation(drivers + 1, Network { seed: 1, max_delay: 7, loss: 30, repeats: 60 })
   for id in 1..=drivers { simulation.perform(id, :send(0, "hi")) }
   survivors = simulation.cluster.packets.size
-  expect Set.of(simulation.queue.unordered().map(next => next.tick))
+  expect Set.of(simulation.queue.unordered().map(next => next.at.tick))
     == Set.of([1, 2, 3, 4, 5, 6, 7])
 
   var arrivals = Map<Ticket, Int>()
