@@ -78,6 +78,22 @@ pub fn Checkpoints.has_decided(self, number: Size) -> Bool {
   number <= @last_led() and not @is_polling(number)
 }
 
+// Whether a request would make this node a member. No other request changes it.
+pub fn Checkpoints.would_join(
+  self,
+  asker: NodeId,
+  round: Round,
+  received: Size,
+  live: State,
+  has_space: Bool,
+) -> Bool {
+  @tentative is none
+    and has_space
+    and round.leader != @id
+    and round.number > @joined.of(round.leader)
+    and @committed.sent.of(asker) < received <= live.sent.of(asker)
+}
+
 // Begins a round, to save `live`.
 pub fn Checkpoints.begin(edit self, live: State, has_space: Bool) -> Output {
   require @tentative is none
@@ -138,6 +154,13 @@ pub fn Checkpoints.handle(
 
   claim has_space or @tentative is none or identical(@tentative, old @tentative)
   claim steps.vouches_for_all(self, result.messages)
+  claim if message is :request(round, received) {
+    if (old self).would_join(from, round, received, live, has_space) {
+      @is_in(round)
+    } else {
+      identical(self, old self) and result.events.is_empty()
+    }
+  }
 
   var out = Output {}
   match message {

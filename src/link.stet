@@ -110,6 +110,15 @@ fn Link.transmit(edit self) -> List<Message> {
   messages
 }
 
+// Whether the two ends disagree about their generations, so that the packet is dropped.
+pub fn Link.drops(self, message: Message) -> Bool {
+  message.sender_generation != @peer_generation or message.receiver_generation != @generation
+}
+
+pub fn Link.has_in_inbox(self, message: Message) -> Bool {
+  message.content is :data(number, _) and @inbox.has(number)
+}
+
 // Handles a packet from the peer, and returns the replies. The node has `received` of the peer's
 // messages, and `saved` of those are in its committed checkpoint.
 pub fn Link.handle(edit self, message: Message, received: Size, saved: Size) -> List<Message> {
@@ -125,10 +134,7 @@ pub fn Link.handle(edit self, message: Message, received: Size, saved: Size) -> 
         and message.content == :data(number, payload))
   }
 
-  if message.sender_generation != @peer_generation or message.receiver_generation != @generation {
-    return []
-  }
-
+  if @drops(message) { return [] }
   match message.content {
     :data(number, _) if number < received => [@ack(received, saved)]
     :data(number, payload) => {

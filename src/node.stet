@@ -127,6 +127,24 @@ spec fn Node.is_concerned_by(self, from: NodeId, body: Body) -> Bool {
   }
 }
 
+// Whether a packet is sure to leave this node as it is, and to get no answer. A request is the
+// exception, since its leader may still be told why the node doesn't join.
+pub fn Node.is_unmoved_by(self, from: NodeId, body: Body) -> Bool {
+  if @mode is :down { return true }
+  match body {
+    :link(_) if @mode is :restarted => true
+    :link(message) => @links.get(from) is some(link)
+      and (link.drops(message) or (not @is_running() and link.has_in_inbox(message)))
+    :checkpoint(:request(round, received)) =>
+      not @checkpoints.would_join(from, round, received, @live, @has_space)
+    :rollback(:notice(notice)) => @held_notices.get(from) == notice
+      or (@mode is :recovering(recovery) and recovery.was_caused_by(from, notice.generation))
+    :rollback(:reply(generation, _)) =>
+      @mode is :recovering(recovery) and recovery.has_child(from, generation)
+    else => false
+  }
+}
+
 pub fn Node.handle(edit self, from: NodeId, body: Body) -> Output {
   proved require @is_well_formed()
   claim @is_well_formed() and @vouches_for(result)

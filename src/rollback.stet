@@ -65,6 +65,11 @@ pub fn Recovery.has_sent(self, peer: NodeId, generation: Size) -> Bool {
   @notices.get(peer) is some(notice) and notice.generation == generation
 }
 
+// Whether it already knows that the peer has rolled back for this notice, and waits to resume.
+pub fn Recovery.has_child(self, peer: NodeId, generation: Size) -> Bool {
+  @has_sent(peer, generation) and @children.has(peer)
+}
+
 // Takes a reply to one of this recovery's notices, and returns what to send because of it.
 pub fn Recovery.record_reply(edit self, peer: NodeId, is_paused: Bool) -> List<(NodeId, Message)> {
   claim every (to, message) in result { @owes(to, message) }

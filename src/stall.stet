@@ -1,6 +1,6 @@
 // Tells whether a cluster is stalled: its nodes will only repeat themselves, until a fault ends or
 // one of them is given something new to do.
-import ./cluster { Cluster, Packet }
+import ./cluster { Cluster, Packet, Reaction }
 
 // It finds out on a copy, whose network loses nothing. A node that waits says what for at each
 // retry, so if any gets further, it has an event to report or its next retry is different.
@@ -31,4 +31,27 @@ fn retry_quietly(edit cluster: Cluster) -> List<Packet>? {
   }
 
   retries
+}
+
+// Whether a retry will change no node. If so, neither will the next, until something happens to the
+// node that retried or to one that it sent to.
+pub fn is_in_vain(cluster: Cluster, retry: Reaction) -> Bool {
+  retry.events.is_empty()
+    and retry.tickets.all(ticket => changes_nothing(cluster, cluster.packets[ticket]))
+}
+
+fn changes_nothing(cluster: Cluster, packet: Packet) -> Bool {
+  // Until a leader has decided, it counts the answers to requests, and its own retries too.
+  if packet.body is :checkpoint(:request(round, _)) {
+    if not cluster.nodes[round.leader].checkpoints.has_decided(round.number) { return false }
+  }
+
+  cluster.nodes[packet.to].is_unmoved_by(packet.from, packet.body)
+}
+
+// Whether a packet may change how its receiver treats other nodes' retries. A link's packet bears
+// only on its own link.
+pub fn may_end_stalls(cluster: Cluster, packet: Packet) -> Bool {
+  packet.body is not :link(_)
+    and not cluster.nodes[packet.to].is_unmoved_by(packet.from, packet.body)
 }
