@@ -24,3 +24,17 @@ pub fn Instant.arrival(self, delay: Int) -> Instant {
     Instant { tick, stage: :packet }
   }
 }
+
+// The first time after `now` that this instant comes round, if it does so once in each period.
+pub fn Instant.next_after(self, now: Instant, period: Int) -> Instant {
+  require period > 0
+  claim result.stage == @stage and result.node == @node
+  claim result.tick >= @tick and (result.tick - @tick) % period == 0
+
+  // It's never late: no time round is left out between `now` and the result.
+  claim now.is_before(result) and (result == self or not now.is_before(result.plus(-period)))
+
+  if now.is_before(self) { return self }
+  latest = @plus((now.tick - @tick) / period * period)
+  if now.is_before(latest) { latest } else { latest.plus(period) }
+}
