@@ -48,8 +48,8 @@ None.
   the same way, a disk stays full until the last of its overlapping `disk-full` lines ends.
 - Lines may be in any order of ticks. Within a tick, the full disks and crashes that are over end
   first, then nodes retry, then packets arrive, and then come the lines in the file's order. Nodes
-  retry in the order of the `nodes` line. Packets that retries sent arrive in that order too, and then
-  the others in the order that they were sent.
+  retry in the order of the `nodes` line. Packets that took equally long arrive in the order that
+  they were sent.
 - A full disk only stops a node from saving a new tentative checkpoint. One that it has already saved
   can still commit.
 - A script's numbers go from 0 to 4,294,967,295. A node can't send to itself.

@@ -17,7 +17,7 @@ tick 80: proxy crashes
 tick 150: mailer wants a checkpoint
   participants: mailer, ledger, proxy, driver
   left alone:   driver2, rates
-  outcome:      committed at tick 158
+  outcome:      committed at tick 156
 
 node     steps  checkpoints  rollbacks  lost steps
 driver       2            2          0           0

@@ -2,11 +2,21 @@
 import ./state { NodeId }
 
 // The parts of a tick, in order. A fault is over from the start of the tick that it ends in. Disks
-// come first, since a node that restarts may begin a checkpoint at once.
-pub type Stage = disk_full_over | crash_over | retry_timer | retried_packet | packet | line
+// come first, since a node that restarts may begin a checkpoint at once. Packets that took equally
+// long arrive in the order that they were sent.
+pub type Stage =
+  | disk_full_over
+  | crash_over
+  | retry_timer
+  | restart_packet
+  | retried_packet
+  | answer_to_restart
+  | answer_to_retry
+  | packet
+  | line
 
-// Retries, and the packets that they send, go in the order of the `node` that retries. So a retry's
-// place in its tick doesn't depend on when it was scheduled.
+// Retries, their packets and the answers to those go in the order of the `node` that retries. So
+// their places in a tick don't depend on when they were scheduled.
 pub data Instant { tick: Int, stage: Stage, node: NodeId = 0 }
 
 pub fn Instant.is_before(self, other: Instant) -> Bool {
@@ -18,10 +28,12 @@ pub fn Instant.plus(self, ticks: Int) -> Instant { Instant { ..self, tick: @tick
 // When a packet arrives, if it's sent at this instant.
 pub fn Instant.arrival(self, delay: Int) -> Instant {
   tick = @tick + delay
-  if @stage is :retry_timer {
-    Instant { tick, stage: :retried_packet, node: @node }
-  } else {
-    Instant { tick, stage: :packet }
+  match @stage {
+    :crash_over => Instant { tick, stage: :restart_packet }
+    :restart_packet => Instant { tick, stage: :answer_to_restart }
+    :retry_timer => Instant { tick, stage: :retried_packet, node: @node }
+    :retried_packet => Instant { tick, stage: :answer_to_retry, node: @node }
+    else => Instant { tick, stage: :packet }
   }
 }
 

@@ -111,12 +111,14 @@ fn Link.transmit(edit self) -> List<Message> {
 }
 
 // Whether the two ends disagree about their generations, so that the packet is dropped.
-pub fn Link.drops(self, message: Message) -> Bool {
+fn Link.drops(self, message: Message) -> Bool {
   message.sender_generation != @peer_generation or message.receiver_generation != @generation
 }
 
-pub fn Link.has_in_inbox(self, message: Message) -> Bool {
-  message.content is :data(number, _) and @inbox.has(number)
+// Whether a packet would be dropped, or has a message that this end has already.
+pub fn Link.is_unmoved_by(self, message: Message, received: Size) -> Bool {
+  @drops(message)
+    or (message.content is :data(number, _) and (number < received or @inbox.has(number)))
 }
 
 // Handles a packet from the peer, and returns the replies. The node has `received` of the peer's

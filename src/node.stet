@@ -127,16 +127,17 @@ spec fn Node.is_concerned_by(self, from: NodeId, body: Body) -> Bool {
   }
 }
 
-// Whether a packet is sure to leave this node as it is, and to get no answer. A request is the
-// exception, since its leader may still be told why the node doesn't join.
+// Whether a packet is sure to leave this node as it is, though it may get an answer.
 pub fn Node.is_unmoved_by(self, from: NodeId, body: Body) -> Bool {
   if @mode is :down { return true }
   match body {
     :link(_) if @mode is :restarted => true
-    :link(message) => @links.get(from) is some(link)
-      and (link.drops(message) or (not @is_running() and link.has_in_inbox(message)))
+    :link(message) =>
+      @links.get(from) is some(link) and link.is_unmoved_by(message, @live.received.of(from))
     :checkpoint(:request(round, received)) =>
       not @checkpoints.would_join(from, round, received, @live, @has_space)
+    :checkpoint(:already_saved(number, _, _) | :refusal(number, _)) =>
+      @checkpoints.has_decided(number)
     :rollback(:notice(notice)) => @held_notices.get(from) == notice
       or (@mode is :recovering(recovery) and recovery.was_caused_by(from, notice.generation))
     :rollback(:reply(generation, _)) =>

@@ -56,6 +56,6 @@ test "a retry that's said to be in vain changes no node" (seed: Int) {
     take_random_step(edit cluster, edit rng)
     var trial = copy cluster
     retry = trial.apply(rng.below(4), :retry_timer)
-    if stall.is_in_vain(trial, retry) { expect_no_effect(edit trial, retry.tickets) }
+    if stall.is_in_vain(edit trial, retry) { expect_no_effect(edit trial, retry.tickets) }
   }
 }

@@ -1,17 +1,18 @@
 // Plays a script on a cluster, with a simulated clock and network. It goes on until every line has
 // been done, and no node is waiting for anything. The same seed always gives the same run.
+//
+// A node may be down for billions of ticks. So a node whose retries are in vain takes a nap:
+// they're skipped until something happens that could make them count. The run then goes on as if it
+// had made them all, and the network had treated each one like the first.
 import random
 import ./cluster { Cluster, Reaction, Ticket }
 import ./instant { Instant }
 import ./node { Input }
 import ./record { Message, Record }
 import ./script { Action, Line, Script }
+import ./skipped { SkippedArrivals }
 import ./stall
 import ./state { NodeId }
-
-// The last retry periods of a stall aren't skipped, so that the packets that were put off, their
-// repeats and the answers to them have all arrived before it ends.
-const settling_periods = 4
 
 pub type Delay = u32 where it >= 1
 
@@ -35,13 +36,19 @@ type Happening =
   | crash_over(NodeId)
   | disk_full_over(NodeId)
 
-fn Happening.ends_fault(self) -> Bool { self is :crash_over(_) | :disk_full_over(_) }
-
 data Scheduled { at: Instant, order: Int, happening: Happening }
 
 fn is_sooner(a: Scheduled, b: Scheduled) -> Bool {
+  if a.at.tick != b.at.tick { return a.at.tick < b.at.tick }
   if a.at == b.at { a.order < b.order } else { a.at.is_before(b.at) }
 }
+
+// One packet's way through the network.
+data Flight { ticket: Ticket, to: NodeId, sent: Instant, arrival: Instant }
+
+// The first retry of a nap: when it was, whom it went to, and the packets and answers that weren't
+// lost.
+data Nap { began: Instant, peers: Set<NodeId> = Set(), flights: List<Flight> = [] }
 
 // What the script has asked of one node so far.
 data Agenda {
@@ -51,71 +58,55 @@ data Agenda {
   // Crashes may overlap, and so may the times when the disk is full.
   crashes_in_force: Int = 0,
   disk_fulls_in_force: Int = 0,
-  has_timer: Bool = false,
+}
+
+// One node's retry timer, and the naps that bear on it.
+data Timer {
+  is_set: Bool = false,  // It stays set during a nap, though it isn't in the queue.
+  nap: Nap? = none,
+  nappers: Set<NodeId> = Set(),  // The nodes whose skipped retries go to this one.
+  skipped: SkippedArrivals,
 }
 
 type Simulation {
   network: Network,
+  may_nap: Bool,
   rng: random.Rng,
   cluster: Cluster,
   agendas: List<Agenda>,
+  timers: List<Timer>,
   record: Record,
   now: Instant = Instant { tick: 0, stage: :line },
   queue: Heap<Scheduled> = Heap(),
   scheduled_count: Int = 0,
 }
 
-fn Simulation.new(size: Size, network: Network) -> Simulation {
+fn Simulation.new(size: Size, network: Network, may_nap: Bool = true) -> Simulation {
   Simulation {
     network,
+    may_nap,
     rng: random.new(network.seed),
     cluster: Cluster(size),
     agendas: List.filled(size, Agenda {}),
+    timers: List.filled(size, Timer { skipped: SkippedArrivals(network.retry_period()) }),
     record: Record(size),
   }
 }
 
-// It looks for a stall only after at least `patience` happenings with no line between them.
-pub fn run(script: Script, network: Network, patience: Size = 1000) -> Record {
-  var simulation = Simulation(script.names.size, network)
+pub fn run(script: Script, network: Network, may_nap: Bool = true) -> Record {
+  var simulation = Simulation(script.names.size, network, may_nap)
   for line in script.lines {
-    simulation.run_until(line.tick, patience)
+    simulation.run_until(line.tick)
     simulation.follow(line)
   }
 
-  simulation.run_until(Int.max_value(), patience)
+  simulation.run_until(Int.max_value())
+  if simulation.cluster.nodes.any(node => node.is_waiting()) { panic("every wait ends") }
   simulation.record
 }
 
-fn Simulation.run_until(edit self, tick: Int, patience: Size) {
-  var count = 0
-  while @queue.peek() is some(next) and next.at.tick <= tick {
-    @advance()
-    count += 1
-
-    // A look copies the nodes and their logs, so a large run looks less often.
-    if count > patience + @agendas.size + @record.messages.size {
-      @skip_stall(tick)
-      count = 0
-    }
-  }
-}
-
-// A node may be down for billions of ticks. If the others only repeat themselves meanwhile, this
-// puts their timers and packets off by whole retry periods, until just before that could change.
-fn Simulation.skip_stall(edit self, next_line: Int) {
-  fault_ends = @queue.unordered().filter(next => next.happening.ends_fault())
-  first_end = fault_ends.map(next => next.at.tick).min() else return
-  period = @network.retry_period()
-  periods = (min(first_end, next_line) - @now.tick) / period - settling_periods
-  if periods <= 0 or not stall.is_stalled(@cluster) { return }
-
-  var scheduled = copy @queue.unordered()
-  for edit next in scheduled {
-    if not next.happening.ends_fault() { next.at.tick += periods * period }
-  }
-
-  @queue = Heap.of(scheduled, is_sooner)
+fn Simulation.run_until(edit self, tick: Int) {
+  while @queue.peek() is some(next) and next.at.tick <= tick { @advance() }
 }
 
 fn Simulation.schedule(edit self, at: Instant, happening: Happening) {
@@ -152,17 +143,13 @@ fn Simulation.advance(edit self) {
   if @now.is_before(next.at) { @now = next.at }
   match next.happening {
     :arrival(ticket, will_repeat) => {
+      @wake_for_packet(ticket)
       reaction = @cluster.deliver(ticket)
       if will_repeat { @schedule_arrival(ticket, false) } else { @cluster.drop_packet(ticket) }
       @absorb(reaction)
       @attend_to(reaction.node)
     }
-    :retry_timer(id) => {
-      @agendas[id].has_timer = false
-      if not @cluster.nodes[id].is_waiting() { return }
-      @apply(id, :retry_timer)
-      @attend_to(id)
-    }
+    :retry_timer(id) => @retry(id)
     :crash_over(id) => {
       @agendas[id].crashes_in_force -= 1
       if @agendas[id].crashes_in_force == 0 { @apply(id, :restart) }
@@ -190,11 +177,102 @@ fn Simulation.attend_to(edit self, id: NodeId) {
     }
   }
 
-  if not @agendas[id].has_timer {
-    @agendas[id].has_timer = true
-    tick = @now.tick + @network.retry_period()
-    @schedule(Instant { tick, stage: :retry_timer, node: id }, :retry_timer(id))
+  @catch_up_timer(id)
+  @start_timer(id, @now.tick)
+}
+
+// Unless the timer is set already, it runs out at whole periods after this tick.
+fn Simulation.start_timer(edit self, id: NodeId, tick: Int) {
+  if @timers[id].is_set { return }
+  @timers[id].is_set = true
+  period = @network.retry_period()
+  due = Instant { tick: tick + period, stage: :retry_timer, node: id }
+  @schedule(due.next_after(@now, period), :retry_timer(id))
+}
+
+// If a skipped packet would have started the timer, it would have done so again in each period
+// since.
+fn Simulation.catch_up_timer(edit self, id: NodeId) {
+  if @timers[id].skipped.first is some(tick) and tick <= @now.tick { @start_timer(id, tick) }
+}
+
+fn Simulation.retry(edit self, id: NodeId) {
+  if not @cluster.nodes[id].is_waiting() {
+    @timers[id].is_set = false
+    @timers[id].skipped.watch_from(@now.tick)
+    return
   }
+
+  reaction = @cluster.apply(id, :retry_timer)
+  if @may_nap and stall.is_in_vain(edit @cluster, reaction) {
+    @begin_nap(reaction)
+    return
+  }
+
+  if not reaction.events.is_empty() { @wake_nappers(id) }  // It has given up its round.
+  @absorb(reaction)
+  @schedule(@now.plus(@network.retry_period()), :retry_timer(id))
+  @attend_to(id)
+}
+
+fn Simulation.begin_nap(edit self, retry: Reaction) {
+  var nap = Nap { began: @now }
+  for ticket in retry.tickets {
+    nap.peers.add(@cluster.packets[ticket].to)
+    @plan_flight(ticket, nap.began, edit nap.flights)
+  }
+
+  for peer in nap.peers { @timers[peer].nappers.add(retry.node) }
+  for flight in nap.flights { @timers[flight.to].skipped.add(flight.arrival.tick) }
+  @timers[retry.node].nap = nap
+}
+
+// Decides the fate of a packet that changes nothing. It's delivered early, just to see its answers.
+fn Simulation.plan_flight(edit self, ticket: Ticket, sent: Instant, edit flights: List<Flight>) {
+  if @rng.below(100) < @network.loss {
+    @cluster.drop_packet(ticket)
+    return
+  }
+
+  arrival = sent.arrival(@draw_delay())
+  reaction = @cluster.deliver(ticket)
+  flights.push(Flight { ticket, to: reaction.node, sent, arrival })
+  for answer in reaction.tickets { @plan_flight(answer, arrival, edit flights) }
+}
+
+// Ends any nap. Whichever packets of its latest retry would still be on their way now arrive.
+fn Simulation.wake(edit self, id: NodeId) {
+  nap = @timers[id].nap.take() else return
+  period = @network.retry_period()
+  next_retry = nap.began.next_after(@now, period)
+  @schedule(next_retry, :retry_timer(id))
+  for peer in nap.peers { @timers[peer].nappers.swap_remove(id) }
+
+  skipped_ticks = next_retry.tick - period - nap.began.tick
+  for flight in nap.flights {
+    @catch_up_timer(flight.to)
+    @timers[flight.to].skipped.remove(flight.arrival.tick, @now.tick)
+    arrival = flight.arrival.plus(skipped_ticks)
+    if @now.is_before(arrival) and not @now.is_before(flight.sent.plus(skipped_ticks)) {
+      @schedule(arrival, :arrival(flight.ticket, @rng.below(100) < @network.repeats))
+    } else {
+      @cluster.drop_packet(flight.ticket)
+    }
+  }
+}
+
+fn Simulation.wake_nappers(edit self, id: NodeId) {
+  for napper in @timers[id].nappers.keys() { @wake(napper) }
+}
+
+fn Simulation.wake_for_packet(edit self, ticket: Ticket) {
+  packet = @cluster.packets[ticket]
+  if @timers[packet.to].nap is none and @timers[packet.to].nappers.is_empty() { return }
+  if @cluster.nodes[packet.to].is_unmoved_by(packet.from, packet.body) { return }
+  @wake(packet.to)
+
+  // A link's packet bears only on the two nodes that the link joins.
+  if packet.body is :link(_) { @wake(packet.from) } else { @wake_nappers(packet.to) }
 }
 
 fn Simulation.perform(edit self, id: NodeId, action: Action) {
@@ -207,7 +285,11 @@ fn Simulation.perform(edit self, id: NodeId, action: Action) {
   }
 }
 
-fn Simulation.apply(edit self, id: NodeId, input: Input) { @absorb(@cluster.apply(id, input)) }
+fn Simulation.apply(edit self, id: NodeId, input: Input) {
+  @wake(id)
+  if input is not :work(_) | :send(_, _) { @wake_nappers(id) }
+  @absorb(@cluster.apply(id, input))
+}
 
 // Records what a node did, and decides the fate of the packets that it sent.
 fn Simulation.absorb(edit self, reaction: Reaction) {

@@ -1,4 +1,5 @@
 import ./checkpoint { Outcome, Round }
+import ./cluster { Packet }
 import ./record { Ending }
 import ./report
 import ./script { Command }
@@ -171,13 +172,67 @@ test "a run ends as it would have with no crash and no lost packet, however long
 }
 
 // On this network nothing is left to chance, so the two runs can be compared tick for tick.
+fn steady_network(delay: Delay) -> Network {
+  Network { seed: 1, min_delay: delay, max_delay: delay, loss: 0, repeats: 0 }
+}
+
 test "skipping a stall changes nothing that's reported" (orders: Orders) {
   (delay, stretch) = each((1, 1), (1, 7), (2, 1), (5, 25), (1_000_000, 10_000_000))
   planned = script_of(orders, u32(stretch))
-  network = Network { seed: 1, min_delay: u32(delay), max_delay: u32(delay), loss: 0, repeats: 0 }
-  skipping = run(planned, network, patience: 0)
-  plain = run(planned, network, patience: Size.largest())
+  skipping = run(planned, steady_network(u32(delay)))
+  plain = run(planned, steady_network(u32(delay)), may_nap: false)
   expect report.render(skipping, planned.names) == report.render(plain, planned.names)
+}
+
+// All that's due to happen, in order, if every nap ends now.
+fn outlook(take simulation: Simulation) -> List<(Instant, Packet?)> {
+  for id in 0..simulation.timers.size { simulation.wake(id) }
+  var due = List<(Instant, Packet?)>()
+  while simulation.queue.pop(is_sooner) is some(next) {
+    packet: Packet? = if next.happening is :arrival(ticket, _) {
+      simulation.cluster.packets[ticket]
+    } else {
+      none
+    }
+
+    due.push((next.at, packet))
+  }
+
+  due
+}
+
+// A timer or a packet that's out of place seldom shows in a report, so this looks at all of them.
+fn expect_naps_change_nothing(planned: Script, delay: Delay) {
+  var skipping = Simulation(4, steady_network(delay))
+  var plain = Simulation(4, steady_network(delay), may_nap: false)
+  for line in planned.lines {
+    skipping.run_until(line.tick)
+    skipping.follow(line)
+    plain.run_until(line.tick)
+    plain.follow(line)
+    expect outlook(skipping) == outlook(plain)
+  }
+}
+
+test "naps leave every timer and packet where it would have been" (orders: Orders) {
+  expect_naps_change_nothing(script_of(orders, each(1, 3)), each(1, 2, 5))
+}
+
+// These have many rounds that a crash breaks into.
+test "naps leave every timer and packet where it would have been, for a fixed range of seeds" {
+  var rng = random.new(each(0..600))
+  orders: Orders = List.filled_by(60, _ => {
+    order: Order = match rng.below(12) {
+      0..=5 => :send(1 + rng.below(3))
+      6..=8 => :checkpoint
+      9..=10 => :crash(u8(rng.below(3) * rng.below(15)))
+      else => :disk_full(u8(rng.below(20)))
+    }
+
+    (Pause(u32(rng.below(7))), Member(rng.below(4)), order)
+  })
+
+  expect_naps_change_nothing(script_of(orders, u32(1 + rng.below(3))), u32(1 + rng.below(2)))
 }
 
 // No drawn fault ends during the bystander's lines, which come long after the others. So whoever is
@@ -192,17 +247,17 @@ test "nodes that wait out a crash cost nothing while the script carries on" (
   lines = script_of(orders, 10_000_000).lines
   var simulation = Simulation(5, Network { seed, max_delay: pause + 1, loss, repeats })
   for line in lines {
-    simulation.run_until(line.tick, 1000)
+    simulation.run_until(line.tick)
     simulation.follow(line)
   }
 
   var tick = (lines.last()?.tick else 0) + 5_000_000
-  simulation.run_until(tick, 1000)
+  simulation.run_until(tick)
   for _ in 0..5 {
     before = simulation.scheduled_count
     simulation.follow(Line { tick, node: 4, command: :act(:work(1)) })
     tick += 250
-    simulation.run_until(tick, 1000)
+    simulation.run_until(tick)
     expect simulation.scheduled_count == before + 1  // That's the bystander's own timer.
   }
 }
@@ -367,4 +422,9 @@ test "the network delays, loses and repeats packets as it's told to" {
 test "the longest crash doesn't make a run hang" {
   record = play(["0 b crash 4294967295", "1 a send b hi", "1 a send b again"])
   expect record.nodes.map(node => node.steps) == [2, 2, 0, 0]
+}
+
+test "a member that restarts while its leader is down for the longest time doesn't make a run hang" {
+  heard = ["0 b send a hi", "0 b send c hi", "5 a checkpoint", "5 a crash 4294967295"]
+  expect losses(play(heard + ["9 b crash 1"])) == [(0, 1), (1, 2), (2, 1)]
 }
