@@ -109,6 +109,10 @@ test "retries in one tick go in the order of the `nodes` line, and ahead of new 
   expect replays(play(waiting + ["9 a send d new", "20 d crash 1"])) == ["second", "third", "new"]
 }
 
+test "after a crash of no length, a node's notice follows the packets of earlier lines" {
+  expect losses(play(["0 b send a hi", "5 c send a hi", "5 b crash 0"])) == [(1, 1), (0, 2)]
+}
+
 type Member = Int where 0 <= it <= 3
 type Offset = Int where 1 <= it <= 3
 type Pause = u32 where it <= 6
@@ -233,6 +237,20 @@ test "naps leave every timer and packet where it would have been, for a fixed ra
   })
 
   expect_naps_change_nothing(script_of(orders, u32(1 + rng.below(3))), u32(1 + rng.below(2)))
+}
+
+// While its leader is down, b retries to c and gets answers that change nothing.
+test "a nap ends when the answers to its retries change" {
+  tick = each(6..18)
+  lines: List<Text> = if each(true, false) {
+    ["0 c send b hi", "0 c checkpoint", "6 c send b more", "{tick} c checkpoint"]
+  } else {
+    List.filled(200, Text("4 b send c hi")) + ["{tick} b crash 0"]
+  }
+
+  each_tick = List.filled_by(30, at => "{at} d work 1")
+  start = "nodes a b c d\n0 b send a hi\n5 a checkpoint\n5 a crash 99"
+  expect_naps_change_nothing(script.parse("{start}\n{(lines + each_tick).join("\n")}"), 1)
 }
 
 // No drawn fault ends during the bystander's lines, which come long after the others. So whoever is
