@@ -41,8 +41,8 @@ The rounds follow Koo and Toueg's, and are made to survive lost packets and furt
   (src/checkpoint.stet), the rollback round (src/rollback.stet) and the logged, ordered links that
   messages are replayed from (src/link.stet).
 - src/cluster.stet holds the nodes and their packets, and src/simulation.stet gives them a clock and
-  a network. src/stall.stet tells when that clock can skip ahead. A node's disk is simulated too:
-  it's the fields that a crash doesn't clear.
+  a network. src/stall.stet tells when a node's retries can be skipped. A node's disk is simulated
+  too: it's the fields that a crash doesn't clear.
 
 ## What's proved
 These hold for any number of nodes, any crashes, and any loss, delay or repetition of packets. A
@@ -83,16 +83,28 @@ src/report.tests compares the printed report of generated scripts with a plain m
 round ends before the next begins. Where they overlap, it checks that the totals add up.
 
 Reading the script, the simulated clock and network, and the order of a node's waiting lines are only
-tested too. So is that skipping ahead changes no report, on a network with nothing left to chance.
+tested too. So are these:
+- A name is accepted just if it can be read back from the report.
+- Skipping retries changes no report, timer or packet, on a network with nothing left to chance.
+- After a wait of any length, and at any delay, a node retries at the same ticks, and its first retry
+  that can get through ends the wait.
 
 ## What's checked at run time
 That a replay is asked to start from a message that the log has, or from its end, is checked at each
-rollback.
+rollback. That no node is left waiting is checked at the end of each run.
 
 ## Speed
-A million messages take a second or two. While nodes only repeat themselves, waiting for one that's
-down, the clock skips ahead to just before the next line or the end of a fault. Other retries are all
-simulated, so a rollback and a checkpoint along a chain of 4,000 nodes take about seven seconds, and
-twice the nodes take four times as long.
+A million messages take a second or two. While a node waits, directly or not, for one that's down, its
+retries are skipped, even if the script carries on. So 14,400 sends from 20 drivers, to a proxy that's
+down or paused for 3,600,000 ticks, take about a tenth of a second.
+
+These waits can still be slow:
+- After each thing that a waiting node does or learns, one whole retry is simulated, with up to 32
+  messages for each node that it waits for. A proxy that sends 14,400 messages to 20 drivers that are
+  all down takes a second or two, and ten times the drivers take about ten times as long.
+- So is one retry of each node that waits for another, whenever that other has a fault or takes a step
+  in a round. Giving the first proxy above 14,400 `disk-full` lines makes its run take three seconds.
+- A checkpoint round's retries are all simulated until its leader decides. A rollback and a checkpoint
+  along a chain of 4,000 nodes take about two seconds, and twice the nodes take four times as long.
 
 slow/many_steps.sh tries the largest counts of steps. It's too slow for the gate, so run it by hand.
