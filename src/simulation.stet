@@ -286,9 +286,18 @@ fn Simulation.perform(edit self, id: NodeId, action: Action) {
 }
 
 fn Simulation.apply(edit self, id: NodeId, input: Input) {
-  @wake(id)
-  if input is not :work(_) | :send(_, _) { @wake_nappers(id) }
-  @absorb(@cluster.apply(id, input))
+  reaction = @cluster.apply(id, input)
+  match input {
+    :work(_) => {}
+    // A message that has to queue behind earlier ones isn't part of a retry yet.
+    :send(_, _) => if not reaction.tickets.is_empty() { @wake(id) }
+    else => {
+      @wake(id)
+      @wake_nappers(id)
+    }
+  }
+
+  @absorb(reaction)
 }
 
 // Records what a node did, and decides the fate of the packets that it sent.
