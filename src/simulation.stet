@@ -62,7 +62,8 @@ data Agenda {
 
 // One node's retry timer, and the naps that bear on it.
 data Timer {
-  is_set: Bool = false,  // It stays set during a nap, though it isn't in the queue.
+  is_set: Bool = false,   // It stays set during a nap, though it isn't in the queue.
+  is_busy: Bool = false,  // Whether a new message has come or gone since its last retry.
   nap: Nap? = none,
   nappers: Set<NodeId> = Set(),  // The nodes whose skipped retries go to this one.
   skipped: SkippedArrivals,
@@ -204,7 +205,10 @@ fn Simulation.retry(edit self, id: NodeId) {
   }
 
   reaction = @cluster.apply(id, :retry_timer)
-  if @may_nap and stall.is_in_vain(edit @cluster, reaction) {
+
+  // A busy node would soon wake again, and a nap costs more than one retry.
+  is_busy = replace(edit @timers[id].is_busy, false)
+  if @may_nap and not is_busy and stall.is_in_vain(edit @cluster, reaction) {
     @begin_nap(reaction)
     return
   }
@@ -290,7 +294,10 @@ fn Simulation.apply(edit self, id: NodeId, input: Input) {
   match input {
     :work(_) => {}
     // A message that has to queue behind earlier ones isn't part of a retry yet.
-    :send(_, _) => if not reaction.tickets.is_empty() { @wake(id) }
+    :send(_, _) => if not reaction.tickets.is_empty() {
+      @wake(id)
+      @timers[id].is_busy = true
+    }
     else => {
       @wake(id)
       @wake_nappers(id)
@@ -302,7 +309,11 @@ fn Simulation.apply(edit self, id: NodeId, input: Input) {
 
 // Records what a node did, and decides the fate of the packets that it sent.
 fn Simulation.absorb(edit self, reaction: Reaction) {
-  for event in reaction.events { @record.note(@now.tick, reaction.node, event) }
+  for event in reaction.events {
+    @record.note(@now.tick, reaction.node, event)
+    if event is :received(_, _) { @timers[reaction.node].is_busy = true }
+  }
+
   for ticket in reaction.tickets {
     if @rng.below(100) < @network.loss {
       @cluster.drop_packet(ticket)
