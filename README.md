@@ -96,14 +96,14 @@ rollback. That no node is left waiting is checked at the end of each run.
 ## Speed
 A million messages take a second or two. While a node waits, directly or not, for one that's down, its
 retries are skipped, even if the script carries on. So 14,400 sends from 20 drivers, to a proxy that's
-down or paused for 3,600,000 ticks, take about a tenth of a second.
+down or paused for 3,600,000 ticks, take under a tenth of a second.
 
 These waits can still be slow:
-- After each thing that a waiting node does or learns, one whole retry is simulated, with up to 32
-  messages for each node that it waits for. A proxy that sends 14,400 messages to 20 drivers that are
-  all down takes a second or two, and ten times the drivers take about ten times as long.
-- So is one retry of each node that waits for another, whenever that other has a fault or takes a step
-  in a round. Giving the first proxy above 14,400 `disk-full` lines makes its run take three seconds.
+- Whenever a waiting node sends or hears something new, up to two whole retries are simulated, with up
+  to 32 messages for each node that it waits for. A proxy that spreads 14,400 messages over 200 drivers
+  that are all down takes about six seconds, and over 2,000 drivers about 45.
+- When a node has a fault or takes a step in a round, one retry of each node that waits for it is
+  simulated. Giving the first proxy above 14,400 `disk-full` lines makes its run take three seconds.
 - A checkpoint round's retries are all simulated until its leader decides. A rollback and a checkpoint
   along a chain of 4,000 nodes take about two seconds, and twice the nodes take four times as long.
 
