@@ -17,6 +17,9 @@ None.
    in only one way.
 8. However long a wait was, the nodes pick up on time when it ends, and skipping ahead changes no
    report on a network with nothing left to chance.
+9. A node begins an autosave just when the rules below say: never with nothing old enough to save, and
+   never a tick late.
+10. An autosave keeps every rule that any other checkpoint keeps, and every run ends.
 
 ## Other rules that a user would notice
 - Every node starts with an empty committed checkpoint.
@@ -25,7 +28,7 @@ None.
 - A neighbor that's only asked counts as left alone: it answers without pausing, saving or rolling
   back. If it's down, the attempt may be discarded with "no answer", even when it had saved all that
   was needed. Nodes don't announce their checkpoints.
-- A `checkpoint` line makes one attempt.
+- A `checkpoint` line makes one attempt, even while its node holds off from autosaving.
 - A node that's down or in a round takes no steps. Its lines, checkpoints included, wait their turn,
   so a checkpoint saves the node's earlier lines and none of its later ones.
 - Work and sends take no time. After a rollback, a node does its lost ones again, and those sends are
@@ -37,6 +40,7 @@ None.
   on the `nodes` line than the asking round's. Otherwise the request waits.
 - Nodes retry every 2 × `--max-delay` + 1 ticks. A leader discards its round at the ninth retry in a
   row with no new answer, and names the silent nodes in the order of the `nodes` line.
+- A node's first retry of a packet may come less than a period after it begins to wait.
 - A discarded round's participants are the nodes that saved for it, even after it was discarded.
 - A member that hasn't heard the verdict waits for its leader, even while that's down. A rollback waits
   for the nodes that its members have talked to since their checkpoints, even while those are down, and
@@ -47,11 +51,27 @@ None.
 - A crash of a node that's already down only keeps it down until the later of the two ends. In
   the same way, a disk stays full until the last of its overlapping `disk-full` lines ends.
 - Lines may be in any order of ticks. Within a tick, the full disks and crashes that are over end
-  first, then nodes retry, then packets arrive, and then come the lines in the file's order. Nodes
-  retry in the order of the `nodes` line. Packets that took equally long arrive in the order that
-  they were sent.
+  first, then nodes retry, then packets arrive, then come the lines in the file's order, and last of
+  all autosaves begin. Nodes retry and autosave in the order of the `nodes` line. Packets that took
+  equally long arrive in the order that they were sent.
 - A full disk only stops a node from saving a new tentative checkpoint. One that it has already saved
   can still commit.
 - A script's numbers go from 0 to 4,294,967,295. A node can't send to itself.
 - Of several mistakes on the `nodes` line, the leftmost is reported. A repeated name is a mistake
   where it's repeated.
+- An `autosave` line is a setting, and no step. It takes effect at its tick, even while the node is
+  down or paused, replaces the earlier setting, and survives crashes and rollbacks. It stops no round
+  that has begun, and moves no retry.
+- A step is unsaved until it's in the node's committed checkpoint, whoever led that round. Its age
+  counts from the tick at which it was really taken, even before the `autosave` line. An undone step no
+  longer counts, and one that's done again or replayed is new. `work 0` takes no step.
+- A node is due when its oldest unsaved step is at least AGE ticks old. At the end of each tick, a node
+  that's due, running and not holding off leads a round, just as for a `checkpoint` line. No autosave
+  begins after the latest tick of any line, `autosave` lines included.
+- When an autosave is discarded at tick T, for any reason, its leader holds off until tick
+  T + 2 × `--max-delay` + 1. Each further discard doubles that wait, without limit. A `checkpoint`
+  line's failure doesn't count. Only a commit that includes the node, whoever leads it, ends the
+  holding off early and starts the count afresh.
+- An autosave's heading ends `(autosave)`, or `(autosave, try 2)` after one counted discard, and so on.
+- A node's `paused ticks` are those for which it was up but couldn't run, for any checkpoint round or
+  rollback, even after the last line. A pause from tick 16 to tick 18 counts 2.
