@@ -1,0 +1,86 @@
+// When one node should lead a checkpoint round without a line that tells it to. A node has no
+// clock, so the simulation keeps this for it, and tells it what the node does.
+
+pub type Autosave {
+  first_wait: Int,  // How long it holds off after one discard.
+  last_tick: Int,   // The latest tick of any line.
+  age: u32? = none,
+  oldest_unsaved: Int? = none,
+  is_under_way: Bool = false,
+  discards: Size = 0,  // Of its autosaves, since the last commit that included the node.
+  held_until: Int? = none,
+  // For proofs only: the ticks at which the unsaved steps were taken.
+  unsaved: ProofOnly<List<Int>> = proof_only([]),
+}
+  claim if @oldest_unsaved is some(oldest) {
+    @unsaved.has(oldest) and every taken in @unsaved { oldest <= taken }
+  } else {
+    @unsaved.is_empty()
+  }
+
+// Whether the node begins an autosave at this tick, if it's running.
+spec fn Autosave.is_called_for(self, tick: Int) -> Bool {
+  @age is some(age)
+    and (any taken in @unsaved { tick - taken >= age })
+    and (@held_until is not some(end) or tick >= end)
+    and tick <= @last_tick
+}
+
+pub fn Autosave.new(first_wait: Int, last_tick: Int) -> Autosave {
+  Autosave { first_wait, last_tick }
+}
+
+// The tick of a running node's next autosave, if nothing happens to it first.
+pub fn Autosave.next_from(self, now: Int) -> Int? {
+  // Rule 9: never with nothing old enough to save, and never a tick late.
+  claim if result is some(tick) { tick >= now and @is_called_for(tick) }
+  claim every tick: Int {
+    if tick >= now and @is_called_for(tick) { result is some(first) and first <= tick }
+  }
+
+  age = try @age
+  due = max(now, (try @oldest_unsaved) + age)
+  tick = max(due, @held_until else due)
+  if tick <= @last_tick { tick } else { none }
+}
+
+// With no age, it's off.
+pub fn Autosave.set(edit self, age: u32?) {
+  claim identical(self, Autosave { ..old self, age })
+
+  @age = age
+}
+
+// Returns which try this is, from 1.
+pub fn Autosave.begin(edit self) -> Int {
+  @is_under_way = true
+  @discards + 1
+}
+
+pub fn Autosave.note_step(edit self, tick: Int) {
+  @oldest_unsaved = min(@oldest_unsaved else tick, tick)
+  @unsaved = proof_only(@unsaved + [tick])
+}
+
+// A rollback undoes every unsaved step.
+pub fn Autosave.note_rollback(edit self) {
+  claim @unsaved.is_empty() and @age == old @age
+  claim @discards == old @discards and @held_until == old @held_until
+
+  @oldest_unsaved = none
+  @unsaved = proof_only([])
+}
+
+// A member takes no step during a round, so a commit saves them all.
+pub fn Autosave.note_commit(edit self) {
+  self = Autosave { first_wait: @first_wait, last_tick: @last_tick, age: @age }
+}
+
+// A round that the node led has been discarded. It counts only if it was an autosave. The wait
+// can't overflow, since it doubles only if the one before it was over by the last tick.
+pub fn Autosave.note_discard(edit self, tick: Int) {
+  if not @is_under_way { return }
+  @is_under_way = false
+  @held_until = tick + @first_wait * 2.pow(@discards)
+  @discards += 1
+}
