@@ -14,9 +14,11 @@ pub type Stage =
   | answer_to_retry
   | packet
   | line
+  | autosave
 
-// Retries, their packets and the answers to those go in the order of the `node` that retries. So
-// their places in a tick don't depend on when they were scheduled.
+// Retries, their packets and the answers to those go in the order of the `node` that retries, and
+// autosaves in that of their leaders. So their places in a tick don't depend on when they were
+// scheduled.
 pub data Instant { tick: Int, stage: Stage, node: NodeId = 0 }
 
 pub fn Instant.is_before(self, other: Instant) -> Bool {

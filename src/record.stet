@@ -9,7 +9,14 @@ import ./state { NodeId, State, Steps }
 pub data Message { from: NodeId, to: NodeId, label: Text }
 
 pub data Ending { tick: Int, outcome: Outcome }
-pub data Attempt { tick: Int, leader: NodeId, members: List<NodeId> = [], ending: Ending? = none }
+
+pub data Attempt {
+  tick: Int,
+  leader: NodeId,
+  autosave_try: Int? = none,  // From 1. A `checkpoint` line's attempt has none.
+  members: List<NodeId> = [],
+  ending: Ending? = none,
+}
 
 pub data Loss { node: NodeId, steps: Steps }
 
@@ -50,6 +57,10 @@ pub fn Record.note_send(edit self, take message: Message) -> Payload {
   @nodes[message.from].steps += 1
   @messages.push(message)
   @messages.size - 1
+}
+
+pub fn Record.note_autosave(edit self, round: Round, try_number: Int) {
+  @attempts[round].autosave_try = try_number
 }
 
 pub fn Record.note(edit self, tick: Int, id: NodeId, event: Event) {

@@ -24,11 +24,16 @@ pub fn render(record: Record, names: [Text]) -> Text {
 fn describe_attempt(attempt: Attempt, names: [Text]) -> List<Text> {
   ending = attempt.ending else panic("a run goes on until every round has ended")
   [
-    "tick {attempt.tick}: {names[attempt.leader]} wants a checkpoint",
+    "tick {attempt.tick}: {names[attempt.leader]} wants a checkpoint{autosave_suffix(attempt)}",
     field("participants", name_list(attempt.members, names)),
     field("left alone", name_list(others(attempt.members, names), names)),
     field("outcome", describe_outcome(ending.outcome, ending.tick, names)),
   ]
+}
+
+fn autosave_suffix(attempt: Attempt) -> Text {
+  number = attempt.autosave_try else return ""
+  if number == 1 { " (autosave)" } else { " (autosave, try {number})" }
 }
 
 fn describe_outcome(outcome: Outcome, tick: Int, names: [Text]) -> Text {

@@ -6,7 +6,12 @@ const byte_order_mark = "\u{feff}"
 // A node's own part of the test run. It does these again if a rollback undoes them.
 pub type Action = work(units: u32) | send(to: NodeId, label: Text)
 
-pub type Command = act(Action) | checkpoint | crash(ticks: u32) | disk_full(ticks: u32)
+pub type Command =
+  | act(Action)
+  | checkpoint
+  | autosave(age: u32?)  // With no age, it's off.
+  | crash(ticks: u32)
+  | disk_full(ticks: u32)
 
 pub data Line { tick: u32, node: NodeId, command: Command }
 
@@ -39,7 +44,7 @@ pub fn Error.message(self) -> Text {
     :bad_number(word) => "`{word}` isn't a whole number from 0 to {u32.max_value()}"
     :bad_command =>
       "expected a tick, a node, and then `work UNITS`, `send NODE LABEL`, `checkpoint`, "
-        + "`crash TICKS` or `disk-full TICKS`"
+        + "`autosave AGE`, `autosave off`, `crash TICKS` or `disk-full TICKS`"
     :sends_to_itself => "a node can't send to itself"
   }
 
@@ -114,6 +119,8 @@ fn parse_line(words: [Str], ids: Map<Text, NodeId>) -> Line {
       :act(:send(to, words[4..].join(" ")))
     }
     ["checkpoint"] => :checkpoint
+    ["autosave", "off"] => :autosave(none)
+    ["autosave", age] => :autosave(parse_number(age))
     ["crash", ticks] => :crash(parse_number(ticks))
     ["disk-full", ticks] => :disk_full(parse_number(ticks))
     else => fail Problem.bad_command

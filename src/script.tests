@@ -69,3 +69,17 @@ test "a line with missing or extra words is refused" {
   line = each("1", "1 a", "1 a nap", "1 a work", "1 a work 1 2", "1 a send b", "1 a checkpoint now")
   expect parse("nodes a b\n{line}") fails Error { line_number: 2, problem: :bad_command }
 }
+
+test "an `autosave` line has an age or `off`, and nothing else" {
+  lines = parse("nodes a\n0 a autosave 0\n0 a autosave 4294967295\n0 a autosave off").lines
+  expect lines.map(line => line.command) == [:autosave(0), :autosave(4294967295), :autosave(none)]
+
+  for word in ["soon", "Off", "on", "-1", "1.5", "4294967296"] {
+    expect error_in("nodes a\n0 a autosave {word}")
+      == "line 2: `{word}` isn't a whole number from 0 to 4294967295"
+  }
+
+  for words in ["", "1 2", "off 1", "1 off"] {
+    expect parse("nodes a\n0 a autosave {words}") fails Error { problem: :bad_command, .. }
+  }
+}

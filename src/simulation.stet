@@ -5,9 +5,11 @@
 // they're skipped until something happens that could make them count. The run then goes on as if it
 // had made them all, and the network had treated each one like the first.
 import random
+import ./autosave { Autosave }
+import ./checkpoint { Round }
 import ./cluster { Cluster, Reaction, Ticket }
 import ./instant { Instant }
-import ./node { Input }
+import ./node { Event, Input }
 import ./record { Message, Record }
 import ./script { Action, Line, Script }
 import ./skipped { SkippedArrivals }
@@ -35,6 +37,7 @@ type Happening =
   | retry_timer(NodeId)
   | crash_over(NodeId)
   | disk_full_over(NodeId)
+  | autosave_alarm(NodeId)
 
 data Scheduled { at: Instant, order: Int, happening: Happening }
 
@@ -58,6 +61,8 @@ data Agenda {
   // Crashes may overlap, and so may the times when the disk is full.
   crashes_in_force: Int = 0,
   disk_fulls_in_force: Int = 0,
+  autosave: Autosave,
+  autosave_alarm: Int? = none,  // The tick of the last one that was set.
 }
 
 // One node's retry timer, and the naps that bear on it.
@@ -82,20 +87,26 @@ type Simulation {
   scheduled_count: Int = 0,
 }
 
-fn Simulation.new(size: Size, network: Network, may_nap: Bool = true) -> Simulation {
+fn Simulation.new(
+  size: Size,
+  network: Network,
+  may_nap: Bool = true,
+  last_tick: u32 = u32.max_value(),
+) -> Simulation {
   Simulation {
     network,
     may_nap,
     rng: random.new(network.seed),
     cluster: Cluster(size),
-    agendas: List.filled(size, Agenda {}),
+    agendas: List.filled(size, Agenda { autosave: Autosave(network.retry_period(), last_tick) }),
     timers: List.filled(size, Timer { skipped: SkippedArrivals(network.retry_period()) }),
     record: Record(size),
   }
 }
 
 pub fn run(script: Script, network: Network, may_nap: Bool = true) -> Record {
-  var simulation = Simulation(script.names.size, network, may_nap)
+  last_tick = script.lines.last()?.tick else 0
+  var simulation = Simulation(script.names.size, network, may_nap, last_tick)
   for line in script.lines {
     simulation.run_until(line.tick)
     simulation.follow(line)
@@ -106,8 +117,10 @@ pub fn run(script: Script, network: Network, may_nap: Bool = true) -> Record {
   simulation.record
 }
 
+// Stops where this tick's lines come.
 fn Simulation.run_until(edit self, tick: Int) {
-  while @queue.peek() is some(next) and next.at.tick <= tick { @advance() }
+  end = Instant { tick, stage: :line }
+  while @queue.peek() is some(next) and next.at.is_before(end) { @advance() }
 }
 
 fn Simulation.schedule(edit self, at: Instant, happening: Happening) {
@@ -121,6 +134,11 @@ fn Simulation.follow(edit self, line: Line) {
   match line.command {
     :act(action) => @agendas[id].actions.push(action)
     :checkpoint => @agendas[id].checkpoints.push_back(@agendas[id].actions.size)
+    :autosave(age) => {
+      @agendas[id].autosave.set(age)
+      @set_autosave_alarm(id)
+      return  // Nothing has happened to the node itself, so its retry timer doesn't start.
+    }
     :crash(ticks) => {
       @agendas[id].crashes_in_force += 1
       @apply(id, :crash)
@@ -160,6 +178,7 @@ fn Simulation.advance(edit self) {
       @agendas[id].disk_fulls_in_force -= 1
       if @agendas[id].disk_fulls_in_force == 0 { @apply(id, :disk(true)) }
     }
+    :autosave_alarm(id) => if @next_autosave(id) == @now.tick { @begin_autosave(id) }
   }
 }
 
@@ -180,6 +199,40 @@ fn Simulation.attend_to(edit self, id: NodeId) {
 
   @catch_up_timer(id)
   @start_timer(id, @now.tick)
+  @set_autosave_alarm(id)
+}
+
+fn Simulation.next_autosave(self, id: NodeId) -> Int? {
+  tick = try @agendas[id].autosave.next_from(@now.tick)
+  if @cluster.nodes[id].is_running() { tick } else { none }
+}
+
+// An alarm is never taken back. The node is judged again when it goes off.
+fn Simulation.set_autosave_alarm(edit self, id: NodeId) {
+  tick = @next_autosave(id) else return
+  if @agendas[id].autosave_alarm == tick { return }
+  @agendas[id].autosave_alarm = tick
+  @schedule(Instant { tick, stage: :autosave, node: id }, :autosave_alarm(id))
+}
+
+fn Simulation.begin_autosave(edit self, id: NodeId) {
+  try_number = @agendas[id].autosave.begin()
+  @apply(id, :begin_checkpoint)
+  round = Round { leader: id, number: @cluster.nodes[id].checkpoints.last_led() }
+  @record.note_autosave(round, try_number)
+  @attend_to(id)
+}
+
+fn Simulation.update_autosaves(edit self, id: NodeId, event: Event) {
+  match event {
+    :received(_, _) => @agendas[id].autosave.note_step(@now.tick)
+    :rolled_back(_, _) => @agendas[id].autosave.note_rollback()
+    :checkpoint(:ended(round, :committed)) => for member in @record.attempts[round].members {
+      @agendas[member].autosave.note_commit()
+    }
+    :checkpoint(:ended(_, _)) => @agendas[id].autosave.note_discard(@now.tick)
+    :checkpoint(:began(_) | :saved(_)) | :crashed(_) => {}
+  }
 }
 
 // Unless the timer is set already, it runs out at whole periods after this tick.
@@ -280,6 +333,7 @@ fn Simulation.wake_for_packet(edit self, ticket: Ticket) {
 }
 
 fn Simulation.perform(edit self, id: NodeId, action: Action) {
+  if action is not :work(0) { @agendas[id].autosave.note_step(@now.tick) }
   match action {
     :work(units) => {
       @record.note_work(id, units)
@@ -311,6 +365,7 @@ fn Simulation.apply(edit self, id: NodeId, input: Input) {
 fn Simulation.absorb(edit self, reaction: Reaction) {
   for event in reaction.events {
     @record.note(@now.tick, reaction.node, event)
+    @update_autosaves(reaction.node, event)
     if event is :received(_, _) { @timers[reaction.node].is_busy = true }
   }
 

@@ -113,6 +113,47 @@ test "after a crash of no length, a node's notice follows the packets of earlier
   expect losses(play(["0 b send a hi", "5 c send a hi", "5 b crash 0"])) == [(1, 1), (0, 2)]
 }
 
+// When each attempt began, who led it, and which try of an autosave it was.
+fn beginnings(record: Record) -> List<(Int, NodeId, Int?)> {
+  record.attempts.values().map(attempt => (attempt.tick, attempt.leader, attempt.autosave_try))
+}
+
+test "autosaves come last in a tick, in the order of the `nodes` line" {
+  due = ["5 c autosave 0", "5 c work 1", "5 a autosave 0", "5 a work 1"]
+  record = play(due + ["5 d checkpoint", each("5 a disk-full 0", "5 a crash 0")])
+  expect beginnings(record) == [(5, 3, none), (5, 0, 1), (5, 2, 1)]
+  expect outcomes(record).all(outcome => outcome is :committed)
+}
+
+test "an autosave can begin at the last line's tick and go on, but can't begin later" {
+  heard = ["0 a autosave 10", "0 b send a hi"]
+  expect outcomes(play(heard + ["10 d autosave off"])).is_empty()
+  expect outcomes(play(heard + ["11 d autosave off"])) == [:committed]
+}
+
+test "an autosave that's turned off midway goes on, and its discard counts" {
+  begun = ["0 a autosave 0", "0 b send a hi", "0 b disk-full 5"]
+  record = play(begun + ["2 a autosave off", "4 a autosave 0", "99 d work 1"])
+  expect beginnings(record) == [(1, 0, 1), (6, 0, 2)]
+}
+
+test "a leader that crashes in its autosave holds off" {
+  record = play(["0 a autosave 0", "0 b send a hi", "1 a work 1", "2 a crash 0", "99 d work 1"])
+  expect outcomes(record) == [:leader_crashed, :committed]
+  expect beginnings(record) == [(1, 0, 1), (5, 0, 2)]
+}
+
+test "another leader's commit ends a member's holding off, and not a bystander's" {
+  failing = ["0 a autosave 0", "0 a disk-full 10", "0 a send b hi", "16 a work 1", "99 d work 1"]
+  expect beginnings(play(failing + ["12 b checkpoint"]))[3..] == [(12, 1, none), (16, 0, 1)]
+  expect beginnings(play(failing + ["12 c checkpoint"]))[3..] == [(12, 2, none), (21, 0, 4)]
+}
+
+test "a replayed message is a new step" {
+  record = play(["0 a autosave 10", "0 b send a hi", "5 a crash 1", "99 d work 1"])
+  expect beginnings(record) == [(18, 0, 1)]
+}
+
 type Member = Int where 0 <= it <= 3
 type Offset = Int where 1 <= it <= 3
 type Pause = u32 where it <= 6
