@@ -282,6 +282,39 @@ test "names that only resemble those are valid, and so is any label or comment" 
   expect_report("--max-delay 1", input, expected)
 }
 
+test "an autosave draws in the nodes that it depends on, and the totals show the pauses"
+    with scenarios {
+  input = """
+    nodes driver proxy rates
+    0 proxy autosave 10
+    0 rates autosave 10
+    5 driver send proxy pay
+    12 proxy work 4
+    30 proxy work 2
+    35 proxy crash 5
+    """
+
+  expected = """
+    tick 16: proxy wants a checkpoint (autosave)
+      participants: proxy, driver
+      left alone:   rates
+      outcome:      committed at tick 18
+
+    tick 35: proxy crashes
+      rolled back:  proxy
+      left alone:   driver, rates
+      lost steps:   proxy 2
+      replayed:     none
+
+    node    steps  checkpoints  rollbacks  lost steps  paused ticks
+    driver      1            1          0           0             2
+    proxy       7            1          1           2             2
+    rates       0            0          0           0             0
+    """
+
+  expect_report("--max-delay 1", input, expected)
+}
+
 test "each mistake has its exit code" with scenarios {
   with_tool(() => {
     expect run_command("", input: "nodes a\n1 b checkpoint") == CommandResult {

@@ -56,6 +56,9 @@ pub fn Node.new(id: NodeId) -> Node { Node { checkpoints: Checkpoints(id) } }
 // A node pauses while it's in a round, so that its tentative checkpoint stays its current state.
 pub fn Node.is_running(self) -> Bool { @mode is :normal and @checkpoints.tentative is none }
 
+// Whether the node is up but can't run, for a checkpoint round or a rollback.
+pub fn Node.is_paused(self) -> Bool { @mode is not :down and not @is_running() }
+
 // Whether the node is waiting for an answer, and so needs its retry timer.
 pub fn Node.is_waiting(self) -> Bool {
   @mode is not :down and (not @is_running() or not @awaited.is_empty())

@@ -37,6 +37,8 @@ pub data Progress {
   checkpoints: Int = 0,
   rollbacks: Int = 0,
   lost_steps: Steps = 0,
+  paused_ticks: Int = 0,  // Of the pauses that have ended.
+  paused_since: Int? = none,
 }
 
 pub type Record {
@@ -45,6 +47,7 @@ pub type Record {
   pub readonly entries: List<Entry> = [],     // In the order that they began.
   pub readonly attempts: Map<Round, Attempt> = Map(),
   pub readonly rollbacks: Map<Crash, Rollback> = Map(),
+  pub readonly has_autosave_line: Bool = false,
   undone_receipts: Map<Payload, Crash> = Map(),
 }
 
@@ -58,6 +61,18 @@ pub fn Record.note_send(edit self, take message: Message) -> Payload {
   @messages.push(message)
   @messages.size - 1
 }
+
+// Says whether a node is paused from this tick on, which may be no change.
+pub fn Record.note_paused(edit self, tick: Int, id: NodeId, is_paused: Bool) {
+  edit progress = @nodes[id]
+  if is_paused {
+    progress.paused_since = progress.paused_since else tick
+  } else if progress.paused_since.take() is some(start) {
+    progress.paused_ticks += tick - start
+  }
+}
+
+pub fn Record.note_autosave_line(edit self) { @has_autosave_line = true }
 
 pub fn Record.note_autosave(edit self, round: Round, try_number: Int) {
   @attempts[round].autosave_try = try_number

@@ -89,10 +89,12 @@ fn others(members: [NodeId], names: [Text]) -> List<NodeId> {
 
 fn totals(record: Record, names: [Text]) -> Text {
   var rows: List<List<Text>> = [["node", "steps", "checkpoints", "rollbacks", "lost steps"]]
+  if record.has_autosave_line { rows[0].push("paused ticks") }
   for id, node in record.nodes {
-    counts = [node.steps, node.checkpoints, node.rollbacks, node.lost_steps]
+    var counts: List<i128> = [node.steps, node.checkpoints, node.rollbacks, node.lost_steps]
+    if record.has_autosave_line { counts.push(node.paused_ticks) }
     rows.push([names[id]] + counts.map(count => "{count}"))
   }
 
-  unicode.format_table(rows, [:left, :right, :right, :right, :right])
+  unicode.format_table(rows, [:left, :right, :right, :right, :right, :right])
 }

@@ -135,6 +135,7 @@ fn Simulation.follow(edit self, line: Line) {
     :act(action) => @agendas[id].actions.push(action)
     :checkpoint => @agendas[id].checkpoints.push_back(@agendas[id].actions.size)
     :autosave(age) => {
+      @record.note_autosave_line()
       @agendas[id].autosave.set(age)
       @set_autosave_alarm(id)
       return  // Nothing has happened to the node itself, so its retry timer doesn't start.
@@ -363,6 +364,7 @@ fn Simulation.apply(edit self, id: NodeId, input: Input) {
 
 // Records what a node did, and decides the fate of the packets that it sent.
 fn Simulation.absorb(edit self, reaction: Reaction) {
+  @record.note_paused(@now.tick, reaction.node, @cluster.nodes[reaction.node].is_paused())
   for event in reaction.events {
     @record.note(@now.tick, reaction.node, event)
     @update_autosaves(reaction.node, event)

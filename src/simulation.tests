@@ -154,6 +154,15 @@ test "a replayed message is a new step" {
   expect beginnings(record) == [(18, 0, 1)]
 }
 
+fn paused_ticks(record: Record) -> List<Int> { record.nodes.map(node => node.paused_ticks) }
+
+// a leads from tick 5 to 6, and rolls back from 55 to 57. b saves at 6, is down from 10 to 30,
+// hears the verdict at 56, and ends its rollback at 58.
+test "a wait for a verdict or a rollback is a pause, apart from the time spent down" {
+  record = play(["0 b send a hi", "5 a checkpoint", "6 a crash 49", "10 b crash 20"])
+  expect paused_ticks(record) == [1 + 2, 4 + 28, 0, 0]
+}
+
 type Member = Int where 0 <= it <= 3
 type Offset = Int where 1 <= it <= 3
 type Pause = u32 where it <= 6
