@@ -1,5 +1,6 @@
 import ./checkpoint { Outcome, Round }
 import ./cluster { Packet }
+import ./node { Node }
 import ./record { Ending }
 import ./report
 import ./script { Command }
@@ -192,16 +193,12 @@ fn script_of(orders: Orders, stretch: u32) -> Script {
   Script { names: ["a", "b", "c", "d"], lines }
 }
 
-test "a run ends as it would have with no crash and no lost packet, however long its faults last" (
-  orders: Orders,
-  seed: Int,
-  pause: Pause,
-  loss: MildPercent,
-  repeats: Percent,
-) {
-  planned = script_of(orders, each(1, 10_000_000))
-  record = run(planned, Network { seed, max_delay: pause + 1, loss, repeats })
-  expect outcomes(record).size == planned.lines.count(line => line.command is :checkpoint)
+fn expect_nothing_is_lost(planned: Script, network: Network) {
+  record = run(planned, network)
+  autosaves = record.attempts.count((_, attempt) => attempt.autosave_try is not none)
+  expect outcomes(record).size - autosaves
+    == planned.lines.count(line => line.command is :checkpoint)
+  expect autosaves == 0 or planned.lines.any(line => line.command is :autosave(_))
 
   var steps = [0; 4], labels = Map<(NodeId, NodeId), List<Text>>()
   for line in planned.lines {
@@ -223,6 +220,17 @@ test "a run ends as it would have with no crash and no lost packet, however long
   }
 
   expect heard == labels
+}
+
+test "a run ends as it would have with no crash and no lost packet, however long its faults last" (
+  orders: Orders,
+  seed: Int,
+  pause: Pause,
+  loss: MildPercent,
+  repeats: Percent,
+) {
+  planned = script_of(orders, each(1, 10_000_000))
+  expect_nothing_is_lost(planned, Network { seed, max_delay: pause + 1, loss, repeats })
 }
 
 // On this network nothing is left to chance, so the two runs can be compared tick for tick.
@@ -273,9 +281,8 @@ test "naps leave every timer and packet where it would have been" (orders: Order
 }
 
 // These have many rounds that a crash breaks into.
-test "naps leave every timer and packet where it would have been, for a fixed range of seeds" {
-  var rng = random.new(each(0..600))
-  orders: Orders = List.filled_by(60, _ => {
+fn busy_orders(edit rng: random.Rng) -> Orders {
+  List.filled_by(60, _ => {
     order: Order = match rng.below(12) {
       0..=5 => :send(1 + rng.below(3))
       6..=8 => :checkpoint
@@ -285,7 +292,11 @@ test "naps leave every timer and packet where it would have been, for a fixed ra
 
     (Pause(u32(rng.below(7))), Member(rng.below(4)), order)
   })
+}
 
+test "naps leave every timer and packet where it would have been, for a fixed range of seeds" {
+  var rng = random.new(each(0..600))
+  orders = busy_orders(edit rng)
   expect_naps_change_nothing(script_of(orders, u32(1 + rng.below(3))), u32(1 + rng.below(2)))
 }
 
@@ -495,4 +506,133 @@ test "the longest crash doesn't make a run hang" {
 test "a member that restarts while its leader is down for the longest time doesn't make a run hang" {
   heard = ["0 b send a hi", "0 b send c hi", "5 a checkpoint", "5 a crash 4294967295"]
   expect losses(play(heard + ["9 b crash 1"])) == [(0, 1), (1, 2), (2, 1)]
+}
+
+// A busy script, with `autosave` lines and a little work put in among its own.
+fn autosaving_script(stretch: u32, edit rng: random.Rng) -> Script {
+  var planned = script_of(copy busy_orders(edit rng)[..1 + rng.below(60)], stretch)
+  for _ in 0..20 {
+    at = rng.below(planned.lines.size)
+    command: Command = match rng.below(10) {
+      0 => :autosave(none)
+      1..=5 => :autosave(u32(rng.below(4) * rng.below(10)))
+      else => :act(:work(u32(rng.below(3))))
+    }
+
+    planned.lines.insert(at, Line { tick: planned.lines[at].tick, node: rng.below(4), command })
+  }
+
+  planned
+}
+
+fn random_network(edit rng: random.Rng) -> Network {
+  loss = rng.below(2) * rng.below(40)
+  Network { seed: rng.below(1000), max_delay: u32(1 + rng.below(3)), loss, repeats: rng.below(40) }
+}
+
+// Someone who looks at one node at the end of every tick, and does by hand what NOTES.md says of
+// autosaves and paused ticks.
+data Minder {
+  age: u32? = none,
+  step_ticks: List<Int> = [],    // When each of the node's steps was taken, saved or not.
+  round: Round? = none,          // The autosave whose ending it has yet to see.
+  waits: List<(Int, Int)> = [],  // The tick of each counted discard, and the wait that followed.
+  commits_seen: Int = 0,
+  rollbacks_seen: Int = 0,
+  paused_ticks: Int = 0,
+}
+
+fn Minder.look(edit self, simulation: Simulation, id: NodeId, tick: Int) {
+  node = simulation.cluster.nodes[id]
+  progress = simulation.record.nodes[id]
+  if replace(edit @rollbacks_seen, progress.rollbacks) < progress.rollbacks {
+    @step_ticks.truncate(Size(node.checkpoints.committed.steps))
+  }
+
+  while @step_ticks.size < node.live.steps { @step_ticks.push(tick) }
+  if @round is some(round) and simulation.record.attempts[round].ending is some(ending) {
+    wait = if @waits.last() is some(last) {
+      2 * last.1
+    } else {
+      2 * Int(simulation.network.max_delay) + 1
+    }
+
+    if ending.outcome is not :committed { @waits.push((ending.tick, wait)) }
+    @round = none
+  }
+
+  if replace(edit @commits_seen, progress.checkpoints) < progress.checkpoints { @waits.clear() }
+}
+
+fn Minder.wants_checkpoint(self, node: Node, tick: Int) -> Bool {
+  age = @age else return false
+  node.is_running()
+    and @step_ticks[Size(node.checkpoints.committed.steps)..].any(taken => tick - taken >= age)
+    and @waits.all(((discarded, wait)) => tick >= discarded + wait)
+}
+
+// The simulation never hears of the `autosave` lines, and gets the minders' `checkpoint` lines.
+fn run_by_hand(planned: Script, network: Network) -> Record {
+  var simulation = Simulation(4, network, may_nap: false), minders = List.filled(4, Minder {})
+  last_tick = planned.lines.map(line => line.tick).max() else 0
+  var tick: u32 = 0
+  while tick <= last_tick or simulation.queue.peek() is not none {
+    simulation.run_until(tick)
+    for line in planned.lines.filter(line => line.tick == tick) {
+      if line.command is :autosave(age) {
+        minders[line.node].age = age
+        simulation.record.note_autosave_line()
+      } else {
+        simulation.follow(line)
+        simulation.run_until(tick)
+      }
+    }
+
+    for id, edit minder in minders {
+      minder.look(simulation, id, tick)
+      if tick <= last_tick and minder.wants_checkpoint(simulation.cluster.nodes[id], tick) {
+        simulation.follow(Line { tick, node: id, command: :checkpoint })
+        some(:attempt(round)) = simulation.record.entries.last() else panic("a round has begun")
+        minder.round = round
+        simulation.record.note_autosave(round, minder.waits.size + 1)
+      }
+
+      is_up = simulation.agendas[id].crashes_in_force == 0
+      if is_up and not simulation.cluster.nodes[id].is_running() { minder.paused_ticks += 1 }
+    }
+
+    tick += 1
+  }
+
+  expect paused_ticks(simulation.record) == minders.map(minder => minder.paused_ticks)
+  simulation.record
+}
+
+fn try_autosaves(seed: Int) {
+  var rng = random.new(seed)
+  planned = autosaving_script(u32(1 + rng.below(8)), edit rng)
+  (network, may_nap) =
+    each((random_network(edit rng), false), (steady_network(u32(1 + rng.below(2))), true))
+  expect report.render(run(planned, network, may_nap), planned.names)
+    == report.render(run_by_hand(planned, network), planned.names)
+}
+
+test "autosaves are the checkpoints that one would place by hand" (seed: Int) {
+  try_autosaves(seed)
+}
+
+test "autosaves are the checkpoints that one would place by hand, for a fixed range of seeds" {
+  try_autosaves(each(0..400))
+}
+
+test "a run with autosaves ends and loses nothing, however long its faults last" (seed: Int) {
+  var rng = random.new(seed)
+  planned = autosaving_script(each(1, 10_000_000), edit rng)
+  expect_nothing_is_lost(planned, random_network(edit rng))
+}
+
+test "naps leave every timer and packet where it would have been, with autosaves" {
+  var rng = random.new(each(0..400))
+  planned = autosaving_script(u32(1 + rng.below(3)), edit rng)
+  expect_naps_change_nothing(planned, u32(1 + rng.below(2)))
 }
