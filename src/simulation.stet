@@ -218,7 +218,13 @@ fn Simulation.set_autosave_alarm(edit self, id: NodeId) {
 
 fn Simulation.begin_autosave(edit self, id: NodeId) {
   try_number = @agendas[id].autosave.begin()
-  @apply(id, :begin_checkpoint)
+  reaction = @cluster.apply(id, :begin_checkpoint)
+
+  // A round that ends as it begins changes none of its leader's retries, so that nap can go on.
+  if not @cluster.nodes[id].is_running() { @wake(id) }
+  @wake_nappers(id)
+  @absorb(reaction)
+
   round = Round { leader: id, number: @cluster.nodes[id].checkpoints.last_led() }
   @record.note_autosave(round, try_number)
   @attend_to(id)
