@@ -304,7 +304,8 @@ test "naps leave every timer and packet where it would have been, for a fixed ra
 test "a nap ends when the answers to its retries change" {
   tick = each(6..18)
   lines: List<Text> = if each(true, false) {
-    ["0 c send b hi", "0 c checkpoint", "6 c send b more", "{tick} c checkpoint"]
+    save = each("checkpoint", "autosave 0")
+    ["0 c send b hi", "0 c checkpoint", "6 c send b more", "{tick} c {save}"]
   } else {
     List.filled(200, Text("4 b send c hi")) + ["{tick} b crash 0"]
   }
