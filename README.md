@@ -32,8 +32,19 @@ changes the direction of text.
 | `work UNITS` | takes that many steps |
 | `send NODE LABEL` | sends a message. Sending it is a step, and so is receiving it |
 | `checkpoint` | leads a round to commit a checkpoint |
+| `autosave AGE` | from now on, leads one whenever its oldest unsaved step is at least that many ticks old |
+| `autosave off` | stops doing so, which is how it starts |
 | `crash TICKS` | loses its memory, and is down for that long |
 | `disk-full TICKS` | can't save a checkpoint for that long |
+
+After a discarded autosave, a node holds off for 2 × `--max-delay` + 1 ticks before it tries again,
+and each further discard doubles that wait. So a long fault gives few attempts, but **a node may hold
+off for about as long again as the fault lasted.** A commit that includes the node ends that, so a
+`checkpoint` line after the fault can cut it short. [NOTES.md](NOTES.md) has the exact rules.
+
+If the script has any `autosave` line, the totals gain a column, `paused ticks`: how long each node was
+up but couldn't run, for any checkpoint round or rollback. To see what hand-placed checkpoints cost,
+add `0 NODE autosave off`.
 
 ## How it works
 The rounds follow Koo and Toueg's, and are made to survive lost packets and further crashes.
@@ -43,6 +54,8 @@ The rounds follow Koo and Toueg's, and are made to survive lost packets and furt
 - src/cluster.stet holds the nodes and their packets, and src/simulation.stet gives them a clock and
   a network. src/stall.stet tells when a node's retries can be skipped. A node's disk is simulated
   too: it's the fields that a crash doesn't clear.
+- src/autosave.stet tells when a node's next autosave begins. The node is then given the same input as
+  for a `checkpoint` line, so all that's proved of rounds holds for autosaves too.
 
 ## What's proved
 These hold for any number of nodes, any crashes, and any loss, delay or repetition of packets. A
@@ -51,9 +64,9 @@ checkpoint counts as committed once its round's leader has decided so.
   sender's committed checkpoint has sent to it: the very same messages, in the same order, and never an
   undone one whose number was used again.
 - A packet makes a running node pause, save or lose steps only if it's a request for messages that
-  the node hasn't saved, or a notice that undoes messages that it has received. No timer,
+  the node hasn't saved, or a notice that undoes messages that it has received. No retry timer,
   restart or full disk makes it pause.
-- A node saves only for such a request or for its own `checkpoint`, and only if its disk has space.
+- A node saves only for such a request or for a round that it leads, and only if its disk has space.
   What it saves is its whole state at that moment.
 - A node, running or paused, loses steps only if it has crashed, or has received a message whose
   sending is undone at that moment.
@@ -67,9 +80,14 @@ checkpoint counts as committed once its round's leader has decided so.
 - Whenever a node is running, what each other node has received from it is the start of what it has
   sent: nothing is repeated, skipped, reordered or left over from before a rollback.
 
-The proofs stop at src/cluster.stet, where the main claims are. They're about what the nodes hold, and
+These proofs stop at src/cluster.stet, where the main claims are. They're about what the nodes hold, and
 not about what's printed. They say what never happens, so nodes that delivered nothing, or refused
 every request, would satisfy them.
+
+Apart from those, the tick that's worked out for a node's next autosave is proved to be the first at
+which a step that was noted as unsaved is old enough and the holding off is over, and never to be after
+the last line's. Noting steps, commits and rollbacks, how long a node holds off, and beginning the
+round at that tick are only tested.
 
 ## What's only tested
 src/cluster.tests drives the nodes in random hostile orders, and judges them by their full histories:
@@ -88,6 +106,9 @@ tested too. So are these:
 - Skipping retries changes no report, timer or packet, on a network with nothing left to chance.
 - After a wait of any length, and at any delay, a node retries at the same ticks, and its first retry
   that can get through ends the wait.
+- A run with autosaves prints what it would if someone looked at every node in every tick, placed
+  `checkpoint` lines by the rules, and counted the paused ticks. It ends, and loses no message, however
+  long its faults last.
 
 ## What's checked at run time
 That a replay is asked to start from a message that the log has, or from its end, is checked at each
@@ -97,6 +118,10 @@ rollback. That no node is left waiting is checked at the end of each run.
 A million messages take a second or two. While a node waits, directly or not, for one that's down, its
 retries are skipped, even if the script carries on. So 14,400 sends from 20 drivers, to a proxy that's
 down or paused for 3,600,000 ticks, take under a tenth of a second.
+
+An autosave costs no more than a `checkpoint` line, and waiting for one costs nothing, however large
+the age or the holding off. The longest fault gives a node about 30 tries. A million messages among ten
+nodes that all have `autosave 0` take about five times as long as with it off, and print 250 MB.
 
 These waits can still be slow:
 - Whenever a waiting node sends or hears something new, up to two whole retries are simulated, with up
