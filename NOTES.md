@@ -20,6 +20,8 @@ None.
 9. A node begins an autosave just when the rules below say: never with nothing old enough to save, and
    never a tick late.
 10. An autosave keeps every rule that any other checkpoint keeps, and every run ends.
+11. A cancel by itself costs no node a step or a message.
+12. A cancel calls off only the round that its node was in at that tick, and never a later one.
 
 ## Other rules that a user would notice
 - Every node starts with an empty committed checkpoint.
@@ -29,8 +31,8 @@ None.
   back. If it's down, the attempt may be discarded with "no answer", even when it had saved all that
   was needed. Nodes don't announce their checkpoints.
 - A `checkpoint` line makes one attempt, even while its node holds off from autosaving.
-- A node that's down or in a round takes no steps. Its lines, checkpoints included, wait their turn,
-  so a checkpoint saves the node's earlier lines and none of its later ones.
+- A node that's down or in a round takes no steps. Its work, sends and checkpoints wait their turn,
+  so a checkpoint saves the node's earlier lines and none of its later ones. A cancel drops none of them.
 - Work and sends take no time. After a rollback, a node does its lost ones again, and those sends are
   new messages. It doesn't repeat a `checkpoint` line.
 - A message is listed as replayed only if a rollback undid its receipt and it was received again. One
@@ -67,11 +69,22 @@ None.
   longer counts, and one that's done again or replayed is new. `work 0` takes no step.
 - A node is due when its oldest unsaved step is at least AGE ticks old. At the end of each tick, a node
   that's due, running and not holding off leads a round, just as for a `checkpoint` line. No autosave
-  begins after the latest tick of any line, `autosave` lines included.
-- When an autosave is discarded at tick T, for any reason, its leader holds off until tick
-  T + 2 × `--max-delay` + 1. Each further discard doubles that wait, without limit. A `checkpoint`
-  line's failure doesn't count. Only a commit that includes the node, whoever leads it, ends the
-  holding off early and starts the count afresh.
+  begins after the latest tick of any line, `autosave` and `cancel` lines included.
+- When an autosave is discarded at tick T, by a cancel or for any other reason, its leader holds off
+  until tick T + 2 × `--max-delay` + 1. Each further discard doubles that wait, without limit. A
+  `checkpoint` line's failure doesn't count. Only a commit that includes the node, whoever leads it,
+  ends the holding off early and starts the count afresh.
 - An autosave's heading ends `(autosave)`, or `(autosave, try 2)` after one counted discard, and so on.
 - A node's `paused ticks` are those for which it was up but couldn't run, for any checkpoint round or
   rollback, even after the last line. A pause from tick 16 to tick 18 counts 2.
+- A `cancel` line is no step, and acts at its own tick. A node is in a checkpoint round from when it
+  saves for it until it knows the verdict, even if it has crashed and restarted in between. If the node
+  is down or in no such round, the line does nothing, isn't remembered and moves no retry. It never
+  calls off a rollback.
+- A leader that cancels discards its round at once. A member sends its leader a packet at each `cancel`
+  line, and at each retry in place of its answer, until it hears the verdict or crashes. It still asks
+  the nodes that it depends on.
+- A member that has canceled stays paused until it hears the verdict. If the leader decided before the
+  cancel arrived, that decision stands, even a commit. Either way, the leader answers the cancel with
+  the verdict at once. The other members hear of it as they do of any discard.
+- A canceled round's outcome ends `(canceled by NODE)`, for the first cancel that the leader learns of.
