@@ -5,6 +5,9 @@
 // those messages becomes a member: it saves too, and passes the request on. Every answer goes
 // straight to the leader, which commits once all that the members received is shown as sent.
 //
+// Any member may cancel the round. Only the leader can discard it, though, since it may have
+// committed already. So the others ask it to, and wait for the verdict as usual.
+//
 // Any packet may be lost, repeated or late. Members repeat theirs until they hear the verdict.
 import ./poll { Channel, Offer, Poll }
 import ./state { Counts, NodeId, State }
@@ -23,12 +26,13 @@ pub type Refusal =
 
 pub type Verdict = commit | discard
 
-// Answers to a request go to the leader, and verdicts come from it, so a number names their round.
+// Answers and cancels go to the leader, and verdicts come from it, so a number names their round.
 pub type Message =
   | request(round: Round, received: Size)
   | offer(number: Size, offer: Offer)
   | already_saved(number: Size, asker: NodeId, sent: Size)
   | refusal(number: Size, reason: Refusal)
+  | cancel(number: Size)
   | verdict(number: Size, verdict: Verdict)
 
 pub type Outcome =
@@ -36,6 +40,7 @@ pub type Outcome =
   | refused(by: NodeId, reason: Refusal)
   | timed_out(silent: List<NodeId>)
   | leader_crashed
+  | canceled(by: NodeId)
 
 // What a node tells whoever watches the run. No other node sees these.
 pub type Event = began(Round) | saved(Round) | ended(Round, Outcome)
@@ -48,7 +53,7 @@ pub data Output {
 
 pub data Tentative { round: Round, state: State }
 
-// All of this is on disk, apart from the last three fields.
+// All of this is on disk, apart from the last four fields.
 pub type Checkpoints {
   pub readonly id: NodeId,
   pub readonly committed: State = State {},
@@ -61,6 +66,7 @@ pub type Checkpoints {
   pub readonly is_leading: Bool = false,  // Whether its own last round is still undecided.
   pub readonly poll: Poll = Poll(),
   quiet_retries: Size = 0,
+  pub readonly canceled: Round? = none,  // The last round that it asked a leader to discard.
 }
 
 pub fn Checkpoints.new(id: NodeId) -> Checkpoints { Checkpoints { id } }
@@ -175,9 +181,26 @@ pub fn Checkpoints.handle(
       if is_news { @note_progress(edit out) }
     }
     :refusal(number, reason) => if @is_polling(number) { @decide(:refused(from, reason), edit out) }
+    :cancel(number) => @answer_cancel(from, number, edit out)
     :verdict(number, verdict) => if not @is_leading and @is_in(Round { leader: from, number }) {
       @obey(verdict, edit out)
     }
+  }
+
+  out
+}
+
+// Calls off the round that this node is in, if there is one.
+pub fn Checkpoints.cancel(edit self) -> Output {
+  proved require steps.is_well_formed(self)
+
+  var out = Output {}
+  held = @tentative else return out
+  if @is_leading {
+    @decide(:canceled(@id), edit out)
+  } else {
+    @canceled = held.round
+    out.messages.push(cancel_to_leader(held.round))
   }
 
   out
@@ -198,6 +221,8 @@ pub fn Checkpoints.retry(edit self) -> Output {
       @decide(:timed_out(@poll.unanswered()), edit out)
       return out
     }
+  } else if @canceled == held.round {
+    out.messages.push(cancel_to_leader(held.round))
   } else {
     out.messages.push(@offer_to_leader(held))
   }
@@ -207,12 +232,13 @@ pub fn Checkpoints.retry(edit self) -> Output {
 }
 
 // A leader forgets its open round, which can then never commit. A member keeps its tentative
-// checkpoint, since the leader may have committed it already.
+// checkpoint, since the leader may have committed it already, but forgets any cancel.
 pub fn Checkpoints.crash(edit self) -> List<Event> {
   proved require steps.is_well_formed(self)
   claim steps.is_own_step(old self, self) and steps.commits_nothing(old self, self)
   claim @tentative is none or identical(@tentative, old @tentative)
 
+  @canceled = none
   if not @is_leading { return [] }
   @is_leading = false
   @poll = Poll()
@@ -255,6 +281,20 @@ fn Checkpoints.answer(
 
   out
 }
+
+// The member gets its verdict at once, even if its offer hasn't come or the round is over.
+fn Checkpoints.answer_cancel(edit self, member: NodeId, number: Size, edit out: Output) {
+  proved require steps.is_well_formed(self) and out.messages.is_empty()
+
+  if @is_polling(number) {
+    @decide(:canceled(member), edit out)
+    if @poll.members.has(member) { return }
+  }
+
+  if @has_decided(number) { out.messages.push((member, @verdict_for(member, number))) }
+}
+
+fn cancel_to_leader(round: Round) -> (NodeId, Message) { (round.leader, :cancel(round.number)) }
 
 fn refuse(round: Round, reason: Refusal, edit out: Output) {
   out.messages.push((round.leader, :refusal(round.number, reason)))

@@ -34,6 +34,8 @@ fn Group.begin(edit self, id: NodeId) { @post(id, @nodes[id].begin(@states[id], 
 
 fn Group.retry(edit self, id: NodeId) { @post(id, @nodes[id].retry()) }
 
+fn Group.cancel(edit self, id: NodeId) { @post(id, @nodes[id].cancel()) }
+
 fn Group.deliver_one(edit self) {
   (from, to, message) = @queue.pop_front() else panic("a message is waiting")
   @post(to, @nodes[to].handle(from, message, @states[to], @full != to))
@@ -148,4 +150,69 @@ test "of two rounds that need each other's leader, the lower leader's commits" {
   group.retry(0)
   group.deliver_all()
   expect group.outcomes == [:refused(0, :busy), :committed] and group.saved() == [0, 1]
+}
+
+// Node 0 leads and node 1 has joined. Their packets so far, and so the request to 2, are lost.
+fn stuck_group() -> Group {
+  var group = group_after([(1, 0), (2, 1)])
+  group.begin(0)
+  group.deliver_one()
+  group.queue.clear()
+  group
+}
+
+test "a leader's cancel discards at once, and tells the members" {
+  var group = group_after([(1, 0), (2, 0)])
+  group.begin(0)
+  _ = group.queue.pop_back()
+  group.deliver_all()
+  group.cancel(0)
+  expect group.outcomes == [:canceled(0)] and group.nodes[0].tentative is none
+  group.deliver_all()
+  expect group.is_idle() and group.saved().is_empty()
+}
+
+test "a member's cancel frees it without a retry, even if its offer was lost" {
+  var group = stuck_group()
+  group.cancel(1)
+  expect group.outcomes.is_empty() and group.nodes[1].tentative is not none
+  group.deliver_all()
+  expect group.outcomes == [:canceled(1)] and group.is_idle() and group.saved().is_empty()
+}
+
+test "a member repeats a lost cancel at each retry, unless it has crashed" {
+  has_crashed = each(false, true)
+  var group = stuck_group()
+  group.cancel(1)
+  for _ in 0..each(0, 3) { group.retry(1) }
+  group.queue.clear()
+  if has_crashed { _ = group.nodes[1].crash() }
+  group.retry(1)
+  group.deliver_all()
+  expect group.outcomes == [if has_crashed { :committed } else { :canceled(1) }] and group.is_idle()
+}
+
+test "a cancel that comes after the commit is answered with the commit" {
+  var group = group_after([(1, 0)])
+  group.begin(0)
+  group.deliver_one()
+  group.deliver_one()
+  group.queue.clear()
+  group.cancel(1)
+  group.deliver_all()
+  expect group.outcomes == [:committed] and group.saved() == [0, 1] and group.is_idle()
+}
+
+test "neither a late cancel nor its member's retries call off the next round" {
+  var group = stuck_group()
+  group.cancel(1)
+  late = group.queue[0]
+  group.deliver_all()
+  group.begin(0)
+  group.deliver_one()
+  group.queue.clear()
+  group.queue.push_back(late)
+  group.retry(1)
+  group.deliver_all()
+  expect group.outcomes == [:canceled(1), :committed] and group.saved() == [0, 1, 2]
 }

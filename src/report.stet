@@ -42,6 +42,7 @@ fn describe_outcome(outcome: Outcome, tick: Int, names: [Text]) -> Text {
     :refused(by, refusal) => "{names[by]} {describe_refusal(refusal)}"
     :timed_out(silent) => "no answer from {name_list(silent, names)}"
     :leader_crashed => "its leader crashed"
+    :canceled(by) => "canceled by {names[by]}"
   }
 
   "discarded at tick {tick} ({reason})"

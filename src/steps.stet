@@ -33,6 +33,7 @@ pub spec fn vouches(c: Checkpoints, to: NodeId, message: Message) -> Bool {
     :offer(number, offer) => c.is_in(Round { leader: to, number }) and is_true_offer(c, offer)
     :already_saved(_, asker, sent) => sent <= c.committed.sent.of(asker)
     :refusal(_, _) => true
+    :cancel(number) => c.canceled == Round { leader: to, number }
     :verdict(number, :commit) => c.has_decided(number) and c.approved.of(to) >= number
     :verdict(number, :discard) => c.has_decided(number) and c.approved.of(to) != number
   }
