@@ -36,6 +36,8 @@ data Trial {
   payloads: Set<Int> = Set(),
   crashed: Set<NodeId> = Set(),  // The nodes that have crashed, and not rolled back yet.
   undoings: List<Undoing> = [],
+  cancels: Set<(NodeId, Round)> = Set(),  // Who has canceled, and the last round it had saved for.
+  last_saved: Map<NodeId, Round> = Map(),
   record: Record,  // What the report would be made from. It's judged too.
 }
 
@@ -67,6 +69,11 @@ fn Trial.send(edit self, from: NodeId, to: NodeId) {
   @apply(from, :send(to, payload))
 }
 
+fn Trial.cancel(edit self, id: NodeId) {
+  if @last_saved.get(id) is some(round) { @cancels.add((id, round)) }
+  @apply(id, :cancel_checkpoint)
+}
+
 fn Trial.observe(edit self, reaction: Reaction) {
   id = reaction.node
   for event in reaction.events {
@@ -76,6 +83,7 @@ fn Trial.observe(edit self, reaction: Reaction) {
       :checkpoint(:began(round)) => @rounds[round] = Map()
       :checkpoint(:saved(round)) => @save(id, round)
       :checkpoint(:ended(round, :committed)) => @commit(round)
+      :checkpoint(:ended(round, :canceled(by))) => expect @cancels.has((by, round))  // Rule 12.
       :checkpoint(:ended(_, _)) => {}
       :crashed(_) => @crashed.add(id)
       :rolled_back(cause, state) => @roll_back(id, cause, Size(state.steps))
@@ -105,6 +113,7 @@ fn Trial.save(edit self, id: NodeId, round: Round) {
 
   expect not @rounds[round].has(id)
   @rounds[round][id] = @histories[id].steps
+  @last_saved[id] = round
 }
 
 fn Trial.commit(edit self, round: Round) {
@@ -187,6 +196,7 @@ fn Trial.take_random_step(edit self, crash_percent: Int, edit rng: random.Rng) {
     23..=26 => if rng.choice(@cluster.packets.keys()) is some(lost) { @cluster.drop_packet(lost) }
     27..=34 => @apply(id, :restart)
     35..=44 if rng.below(10) < crash_percent => @apply(id, :crash)
+    45..=46 => @cancel(id)
     else => @deliver_any(edit rng)
   }
 }
@@ -265,6 +275,20 @@ test "a crash rolls no node back twice while the others keep talking" (size: Tri
   for _ in 0..600 { trial.take_random_step(0, edit rng) }
   trial.settle(edit rng)
   expect Set.of(trial.rollbacks()).size == trial.rollbacks().size
+}
+
+test "with no crash, no node loses a step, however often rounds are canceled" (
+  size: TrialSize,
+  seed: Int,
+) {
+  var trial = Trial(size), rng = random.new(seed)
+  for _ in 0..600 {
+    trial.take_random_step(0, edit rng)
+    if rng.below(4) == 0 { trial.cancel(rng.below(size)) }
+  }
+
+  trial.settle(edit rng)
+  expect trial.rollbacks().is_empty()
 }
 
 test "a rollback doesn't wait for a node that only undone messages were sent to" {

@@ -17,6 +17,7 @@ pub type Input =
   | work(units: u32)
   | send(to: NodeId, payload: Payload)
   | begin_checkpoint
+  | cancel_checkpoint
   | retry_timer
   | disk(has_space: Bool)
   | crash
@@ -59,6 +60,9 @@ pub fn Node.is_running(self) -> Bool { @mode is :normal and @checkpoints.tentati
 // Whether the node is up but can't run, for a checkpoint round or a rollback.
 pub fn Node.is_paused(self) -> Bool { @mode is not :down and not @is_running() }
 
+// Whether the node is up and in a checkpoint round, which may be one that it joined before a crash.
+pub fn Node.can_cancel(self) -> Bool { @mode is not :down and @checkpoints.tentative is not none }
+
 // Whether the node is waiting for an answer, and so needs its retry timer.
 pub fn Node.is_waiting(self) -> Bool {
   @mode is not :down and (not @is_running() or not @awaited.is_empty())
@@ -100,6 +104,7 @@ pub fn Node.apply(edit self, input: Input) -> Output {
     :work(units) => @count_action(units)
     :send(to, payload) => @send(to, payload, edit out)
     :begin_checkpoint => @post_checkpoint(@checkpoints.begin(@live, @has_space), edit out)
+    :cancel_checkpoint => if @can_cancel() { @post_checkpoint(@checkpoints.cancel(), edit out) }
     :retry_timer => if @mode is not :down { @retry(edit out) }
     :disk(has_space) => @has_space = has_space
     :crash => if @mode is not :down { @crash(edit out) }

@@ -43,6 +43,7 @@ fn take_random_step(edit cluster: Cluster, edit rng: random.Rng) {
     5 => _ = cluster.apply(id, :retry_timer)
     6 => _ = cluster.apply(id, :disk(rng.below(3) > 0))
     7..=8 => _ = cluster.apply(id, if rng.below(4) == 0 { :crash } else { :restart })
+    9 => _ = cluster.apply(id, :cancel_checkpoint)
     else => if rng.choice(cluster.packets.keys()) is some(ticket) {
       if rng.below(10) > 0 { _ = cluster.deliver(ticket) }
       cluster.drop_packet(ticket)
