@@ -32,6 +32,7 @@ changes the direction of text.
 | `work UNITS` | takes that many steps |
 | `send NODE LABEL` | sends a message. Sending it is a step, and so is receiving it |
 | `checkpoint` | leads a round to commit a checkpoint |
+| `cancel` | calls off the checkpoint round that it's in, as its leader or as a member |
 | `autosave AGE` | from now on, leads one whenever its oldest unsaved step is at least that many ticks old |
 | `autosave off` | stops doing so, which is how it starts |
 | `crash TICKS` | loses its memory, and is down for that long |

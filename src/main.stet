@@ -10,7 +10,7 @@ import ./simulation { Delay, Network, Percent }
 
 // Simulates a test run whose nodes checkpoint and roll back together. SCRIPT, or standard input,
 // has a line `nodes NAME...`, and then lines `TICK NODE COMMAND`. A command is `work UNITS`,
-// `send NODE LABEL`, `checkpoint`, `autosave AGE`, `autosave off`, `crash TICKS` or
+// `send NODE LABEL`, `checkpoint`, `cancel`, `autosave AGE`, `autosave off`, `crash TICKS` or
 // `disk-full TICKS`.
 data Options {
   script: cli.File?,

@@ -9,6 +9,7 @@ pub type Action = work(units: u32) | send(to: NodeId, label: Text)
 pub type Command =
   | act(Action)
   | checkpoint
+  | cancel
   | autosave(age: u32?)  // With no age, it's off.
   | crash(ticks: u32)
   | disk_full(ticks: u32)
@@ -44,7 +45,7 @@ pub fn Error.message(self) -> Text {
     :bad_number(word) => "`{word}` isn't a whole number from 0 to {u32.max_value()}"
     :bad_command =>
       "expected a tick, a node, and then `work UNITS`, `send NODE LABEL`, `checkpoint`, "
-        + "`autosave AGE`, `autosave off`, `crash TICKS` or `disk-full TICKS`"
+        + "`cancel`, `autosave AGE`, `autosave off`, `crash TICKS` or `disk-full TICKS`"
     :sends_to_itself => "a node can't send to itself"
   }
 
@@ -119,6 +120,7 @@ fn parse_line(words: [Str], ids: Map<Text, NodeId>) -> Line {
       :act(:send(to, words[4..].join(" ")))
     }
     ["checkpoint"] => :checkpoint
+    ["cancel"] => :cancel
     ["autosave", "off"] => :autosave(none)
     ["autosave", age] => :autosave(parse_number(age))
     ["crash", ticks] => :crash(parse_number(ticks))

@@ -83,3 +83,12 @@ test "an `autosave` line has an age or `off`, and nothing else" {
     expect parse("nodes a\n0 a autosave {words}") fails Error { problem: :bad_command, .. }
   }
 }
+
+test "a `cancel` line has nothing after it but a comment" {
+  expect parse("nodes a\n3 a cancel{each("", " # now")}").lines
+    == [Line { tick: 3, node: 0, command: :cancel }]
+  expect parse("nodes a b\n3 a cancel {each("b", "1", "off")}") fails Error {
+    line_number: 2,
+    problem: :bad_command,
+  }
+}

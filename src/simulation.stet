@@ -134,6 +134,10 @@ fn Simulation.follow(edit self, line: Line) {
   match line.command {
     :act(action) => @agendas[id].actions.push(action)
     :checkpoint => @agendas[id].checkpoints.push_back(@agendas[id].actions.size)
+    :cancel => {
+      if not @cluster.nodes[id].can_cancel() { return }  // It doesn't even start the retry timer.
+      @apply(id, :cancel_checkpoint)
+    }
     :autosave(age) => {
       @record.note_autosave_line()
       @agendas[id].autosave.set(age)
