@@ -609,9 +609,30 @@ fn run_by_hand(planned: Script, network: Network) -> Record {
   simulation.record
 }
 
+// An autosaving script, with `cancel` lines too.
+fn canceling_script(stretch: u32, edit rng: random.Rng) -> Script {
+  var planned = autosaving_script(stretch, edit rng)
+  for _ in 0..30 {
+    at = rng.below(planned.lines.size)
+    tick = planned.lines[at].tick + u32(rng.below(8))
+    planned.lines.push(Line { tick, node: rng.below(4), command: :cancel })
+  }
+
+  planned.lines.sort_by(line => line.tick)
+  planned
+}
+
+fn either_script(stretch: u32, edit rng: random.Rng) -> Script {
+  if each(false, true) {
+    canceling_script(stretch, edit rng)
+  } else {
+    autosaving_script(stretch, edit rng)
+  }
+}
+
 fn try_autosaves(seed: Int) {
   var rng = random.new(seed)
-  planned = autosaving_script(u32(1 + rng.below(8)), edit rng)
+  planned = either_script(u32(1 + rng.below(8)), edit rng)
   (network, may_nap) =
     each((random_network(edit rng), false), (steady_network(u32(1 + rng.below(2))), true))
   expect report.render(run(planned, network, may_nap), planned.names)
@@ -628,12 +649,103 @@ test "autosaves are the checkpoints that one would place by hand, for a fixed ra
 
 test "a run with autosaves ends and loses nothing, however long its faults last" (seed: Int) {
   var rng = random.new(seed)
-  planned = autosaving_script(each(1, 10_000_000), edit rng)
+  planned = either_script(each(1, 10_000_000), edit rng)
   expect_nothing_is_lost(planned, random_network(edit rng))
 }
 
 test "naps leave every timer and packet where it would have been, with autosaves" {
   var rng = random.new(each(0..400))
-  planned = autosaving_script(u32(1 + rng.below(3)), edit rng)
+  planned = either_script(u32(1 + rng.below(3)), edit rng)
   expect_naps_change_nothing(planned, u32(1 + rng.below(2)))
+}
+
+fn endings(record: Record) -> List<(Int, Outcome)> {
+  record.attempts.values().map(attempt => {
+    ending = attempt.ending else panic("every round ends")
+    (ending.tick, ending.outcome)
+  })
+}
+
+// a leads from tick 10, and b joins at 11. They wait for c until tick 37.
+const held_up: [Str] = [
+  "0 c send b hi", "0 b send a hi", "0 c checkpoint", "5 c crash 99", "10 a checkpoint",
+]
+
+test "a member's cancel is heard though it crashes, and it can cancel again once it's back" {
+  lines = each(["15 b cancel", "15 b crash 5"], ["12 b crash 3", "15 b cancel"])
+  expect endings(play(held_up + lines))[1] == (16, :canceled(1))
+}
+
+test "a cancel by a member that's down isn't remembered" {
+  expect endings(play(held_up + ["12 b crash 5", "15 b cancel"]))[1] == (37, :timed_out([2]))
+}
+
+test "a member that cancels stays paused until its leader is back" {
+  record = play(held_up + ["12 a crash 200", "15 b cancel"])
+  expect endings(record)[1] == (12, :leader_crashed) and paused_ticks(record)[1] > 200
+}
+
+test "a leader's cancel spares the round that was waiting, which the next cancel can end" {
+  waiting = held_up + ["12 a checkpoint", "15 a cancel"]
+  expect endings(play(waiting))[1..] is [(15, :canceled(0)), (_, :timed_out(_))]
+  expect endings(play(waiting + ["15 a cancel"]))[1..] == [(15, :canceled(0)), (15, :canceled(0))]
+}
+
+test "a cancel that arrives just after the last answer leaves the commit standing" {
+  record = play(["0 b send a hi", "5 a checkpoint", "6 b cancel", "20 b crash 1"])
+  expect endings(record) == [(7, :committed)] and losses(record) == [(1, 0)]
+}
+
+// Looks at each node just before its `cancel` line, and judges the run by the ticket's words.
+fn try_cancels(seed: Int) {
+  var rng = random.new(seed)
+  planned = canceling_script(u32(1 + rng.below(8)), edit rng)
+  network = random_network(edit rng)
+  last_tick = planned.lines.last()?.tick else 0
+  var simulation = Simulation(4, network, last_tick: last_tick)
+  var cancels = List<(Int, NodeId, Round)>(), needed = List<Line>()
+  for line in planned.lines {
+    simulation.run_until(line.tick)
+    held = simulation.cluster.nodes[line.node].checkpoints.tentative
+    if line.command is not :cancel {
+      needed.push(line)
+    } else if held is some(saved) and simulation.agendas[line.node].crashes_in_force == 0 {
+      cancels.push((line.tick, line.node, saved.round))
+      needed.push(line)
+    }
+
+    simulation.follow(line)
+  }
+
+  simulation.run_until(Int.max_value())
+  record = simulation.record
+  for (tick, id, round) in cancels {
+    ending = record.attempts[round].ending else panic("every round ends")
+    if id == round.leader { expect ending == Ending { tick, outcome: :canceled(id) } }
+    if network.loss == 0 { expect ending.tick <= tick + network.max_delay }
+  }
+
+  // Rule 12.
+  for round, attempt in record.attempts {
+    some(Ending { tick: ended, outcome: :canceled(by) }) = attempt.ending else continue
+    expect cancels.any(((tick, id, own)) => id == by and own == round and tick <= ended)
+  }
+
+  // The other `cancel` lines only count toward the last tick.
+  var without = Simulation(4, network, last_tick: last_tick)
+  for line in needed {
+    without.run_until(line.tick)
+    without.follow(line)
+  }
+
+  without.run_until(Int.max_value())
+  expect report.render(without.record, planned.names) == report.render(record, planned.names)
+}
+
+test "a cancel ends the round that its node is in, on time, and does nothing else" (seed: Int) {
+  try_cancels(seed)
+}
+
+test "a cancel ends the round that its node is in, for a fixed range of seeds" {
+  try_cancels(each(0..400))
 }
