@@ -136,7 +136,7 @@ fn Simulation.follow(edit self, line: Line) {
     :checkpoint => @agendas[id].checkpoints.push_back(@agendas[id].actions.size)
     :cancel => {
       if not @cluster.nodes[id].can_cancel() { return }  // It doesn't even start the retry timer.
-      @apply(id, :cancel_checkpoint)
+      @cancel(id)
     }
     :autosave(age) => {
       @record.note_autosave_line()
@@ -232,6 +232,18 @@ fn Simulation.begin_autosave(edit self, id: NodeId) {
   round = Round { leader: id, number: @cluster.nodes[id].checkpoints.last_led() }
   @record.note_autosave(round, try_number)
   @attend_to(id)
+}
+
+fn Simulation.cancel(edit self, id: NodeId) {
+  was_leading = @cluster.nodes[id].checkpoints.is_leading
+  earlier = @cluster.nodes[id].checkpoints.canceled
+  reaction = @cluster.apply(id, :cancel_checkpoint)
+
+  // A member's cancel changes none of its answers, and only its first changes its retries. A leader
+  // takes no nap.
+  if was_leading { @wake_nappers(id) }
+  if @cluster.nodes[id].checkpoints.canceled != earlier { @wake(id) }
+  @absorb(reaction)
 }
 
 fn Simulation.update_autosaves(edit self, id: NodeId, event: Event) {

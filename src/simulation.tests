@@ -749,3 +749,19 @@ test "a cancel ends the round that its node is in, on time, and does nothing els
 test "a cancel ends the round that its node is in, for a fixed range of seeds" {
   try_cancels(each(0..400))
 }
+
+// b naps while its leader is down, and d naps because b is paused.
+test "naps leave every timer and packet where it would have been, when a waiting member cancels" {
+  tick = each(10..20)
+  start = "nodes a b c d\n0 b send a hi\n5 a checkpoint\n5 a crash {each(17, 99)}\n6 d send b hi"
+  cancels = "{tick} b cancel\n{tick + each(0..8)} b cancel"
+  each_tick = List.filled_by(35, at => "{at} c work 1").join("\n")
+  expect_naps_change_nothing(script.parse("{start}\n{cancels}\n{each_tick}"), each(1, 2))
+}
+
+// d naps because a is paused.
+test "a leader's cancel ends the naps of the nodes that wait for it" {
+  lines = held_up + ["10 d send a hi", "{each(20..30)} a cancel"]
+  each_tick = List.filled_by(35, at => "{at} b work 0").join("\n")
+  expect_naps_change_nothing(script.parse("nodes a b c d\n{lines.join("\n")}\n{each_tick}"), 1)
+}
