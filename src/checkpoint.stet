@@ -106,7 +106,7 @@ pub fn Checkpoints.begin(edit self, live: State, has_space: Bool) -> Output {
   proved require steps.is_well_formed(self) and steps.covers(live.sent, @committed.sent)
   claim steps.is_own_step(old self, self) and steps.vouches_for_all(self, result.messages)
   claim if has_space { identical(steps.latest(self), live) } else { @tentative is none }
-  claim steps.saves_only(old self, self, live, result.has_committed)
+  claim steps.saves_only(old self, self, live, result.has_committed) and @canceled == old @canceled
   claim if has_space and steps.needs_nobody(old self, live) {
     steps.adopts(old self, self, live)
   } else {
@@ -168,6 +168,16 @@ pub fn Checkpoints.handle(
     }
   }
 
+  // Rule 12: a cancel ends the round that it names, if that's still open, and no other.
+  claim if message is :cancel(number) {
+    round = Round { leader: @id, number }
+    if (old self).is_in(round) {
+      steps.gives_up(old self, self) and result.events == [:ended(round, :canceled(from))]
+    } else {
+      identical(self, old self) and result.events.is_empty()
+    }
+  }
+
   var out = Output {}
   match message {
     :request(round, received) => return @answer(from, round, received, live, has_space)
@@ -193,6 +203,19 @@ pub fn Checkpoints.handle(
 // Calls off the round that this node is in, if there is one.
 pub fn Checkpoints.cancel(edit self) -> Output {
   proved require steps.is_well_formed(self)
+  claim steps.is_own_step(old self, self) and steps.vouches_for_all(self, result.messages)
+  claim steps.commits_nothing(old self, self) and not result.has_committed
+
+  // Rule 12: a leader discards its round, and a member asks for just the round that it's in.
+  claim match old @tentative {
+    none => identical(self, old self) and result.messages.is_empty() and result.events.is_empty()
+    some(own) if own.round.leader == @id => steps.gives_up(old self, self)
+      and @canceled == old @canceled
+      and result.events == [:ended(own.round, :canceled(@id))]
+    some(own) => identical(self, Checkpoints { ..old self, canceled: own.round })
+      and result.messages == [(own.round.leader, :cancel(own.round.number))]
+      and result.events.is_empty()
+  }
 
   var out = Output {}
   held = @tentative else return out
@@ -211,7 +234,7 @@ pub fn Checkpoints.retry(edit self) -> Output {
   proved require steps.is_well_formed(self)
   claim steps.is_own_step(old self, self) and steps.vouches_for_all(self, result.messages)
   claim steps.stays(old self, self) or steps.gives_up(old self, self)
-  claim not result.has_committed
+  claim not result.has_committed and @canceled == old @canceled
 
   var out = Output {}
   held = @tentative else return out
@@ -237,6 +260,7 @@ pub fn Checkpoints.crash(edit self) -> List<Event> {
   proved require steps.is_well_formed(self)
   claim steps.is_own_step(old self, self) and steps.commits_nothing(old self, self)
   claim @tentative is none or identical(@tentative, old @tentative)
+  claim @canceled is none
 
   @canceled = none
   if not @is_leading { return [] }
@@ -361,6 +385,8 @@ fn Checkpoints.decide(edit self, outcome: Outcome, edit out: Output) {
   proved require outcome is not :committed or @poll.is_complete()
   claim steps.is_well_formed(self) and steps.vouches_for_all(self, out.messages)
   claim out.has_committed == (old out.has_committed or outcome is :committed)
+  claim out.events == old out.events + [:ended(Round { leader: @id, number: @last_led() }, outcome)]
+  claim @canceled == old @canceled
   claim if outcome is :committed {
     steps.commits(old self, self)
   } else {

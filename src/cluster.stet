@@ -123,8 +123,9 @@ pub fn Cluster.new(size: Size) -> Cluster {
 }
 
 pub fn Cluster.apply(edit self, id: NodeId, input: Input) -> Reaction {
-  // Rule 4: no crash, restart, timeout or full disk changes any node's committed checkpoint. A
-  // round that needs only its leader commits as it begins, and changes only the leader's.
+  // Rule 4: no crash, restart, timeout, cancel or full disk changes any node's committed
+  // checkpoint. A round that needs only its leader commits as it begins, and changes only the
+  // leader's.
   claim if input is :begin_checkpoint and (old @nodes)[id].can_commit_alone() {
     consistency.commits_alone(
       checkpoints_of(old @nodes),
@@ -153,7 +154,7 @@ pub fn Cluster.apply(edit self, id: NodeId, input: Input) -> Reaction {
 // The packet stays in the network until it's dropped.
 pub fn Cluster.deliver(edit self, ticket: Ticket) -> Reaction {
   // Rule 4: only a yes to a leader changes a committed checkpoint, and then it changes all of its
-  // members' at once. A refusal or a verdict changes none.
+  // members' at once. A refusal, a cancel or a verdict changes none.
   claim consistency.has_same_checkpoints(checkpoints_of(old @nodes), checkpoints_of(@nodes))
     or ((old @packets).get(ticket) is some(answer)
       and answer.body is :checkpoint(:offer(_, _) | :already_saved(_, _, _))

@@ -59,7 +59,7 @@ pub spec fn commits_alone(
 pub spec fn is_harmless(all: [Checkpoints], from: NodeId, to: NodeId, message: Message) -> Bool {
   from < all.size
     and (to >= all.size
-      or message is :request(_, _)
+      or message is :request(_, _) | :cancel(_)
       or (message is :offer(number, _) and all[to].has_decided(number))
       or vouches(all[from], to, message))
 }

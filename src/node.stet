@@ -98,6 +98,11 @@ pub fn Node.apply(edit self, input: Input) -> Output {
     @live.steps >= old @live.steps
   }
 
+  // Rule 12: its cancel packets name only this round, which it was in when it was told to cancel.
+  claim if @checkpoints.canceled is some(round) and (old @checkpoints).canceled != round {
+    input is :cancel_checkpoint and old @mode is not :down and (old @checkpoints).is_in(round)
+  }
+
   was_running = @is_running()
   var out = Output {}
   match input {
@@ -266,6 +271,7 @@ fn Node.retry(edit self, edit out: Output) {
   claim steps.is_own_step(old @checkpoints, @checkpoints)
   claim steps.commits_nothing(old @checkpoints, @checkpoints)
   claim (old @checkpoints).tentative is not none or @checkpoints.tentative is none
+  claim @checkpoints.canceled == (old @checkpoints).canceled
   claim (old self).responds(self, 0, none) and identical(@live, old @live)
 
   @post_checkpoint(@checkpoints.retry(), edit out)
@@ -345,6 +351,7 @@ fn Node.crash(edit self, edit out: Output) {
 
   // The other rules would be easier to keep if a crash left the node's memory alone.
   claim identical(@live, @checkpoints.committed) and @held_notices.is_empty()
+  claim @checkpoints.canceled is none
   claim every peer: NodeId { @link_to(peer).inbox.is_empty() }
 
   @crashes += 1

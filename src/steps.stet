@@ -167,9 +167,11 @@ pub spec fn is_own_step(a: Checkpoints, b: Checkpoints) -> Bool {
 pub spec fn is_response(a: Checkpoints, b: Checkpoints, from: NodeId, message: Message) -> Bool {
   b.id == a.id
     and is_well_formed(b)
+    and b.canceled == a.canceled
     and (stays(a, b)
       or (message is :request(_, received) and received > a.committed.sent.of(from) and joins(a, b))
       or (message is :refusal(_, _) and gives_up(a, b))
+      or (message is :cancel(number) and number == a.last_led() and gives_up(a, b))
       or obeys(a, b, from, message)
       or tallies(a, b, from, message))
 }
