@@ -43,6 +43,11 @@ and each further discard doubles that wait. So a long fault gives few attempts, 
 off for about as long again as the fault lasted.** A commit that includes the node ends that, so a
 `checkpoint` line after the fault can cut it short. [NOTES.md](NOTES.md) has the exact rules.
 
+A `cancel` doesn't wait its turn. A leader discards its round at once, and gets back to work. A member
+has to ask its leader and hear back, so **it stays paused while the leader is down,** and a round that
+commits before its cancel arrives stays committed. If the node is down or in no checkpoint round, the
+line does nothing.
+
 If the script has any `autosave` line, the totals gain a column, `paused ticks`: how long each node was
 up but couldn't run, for any checkpoint round or rollback. To see what hand-placed checkpoints cost,
 add `0 NODE autosave off`.
@@ -59,8 +64,8 @@ The rounds follow Koo and Toueg's, and are made to survive lost packets and furt
   for a `checkpoint` line, so all that's proved of rounds holds for autosaves too.
 
 ## What's proved
-These hold for any number of nodes, any crashes, and any loss, delay or repetition of packets. A
-checkpoint counts as committed once its round's leader has decided so.
+These hold for any number of nodes, any crashes and cancels, and any loss, delay or repetition of
+packets. A checkpoint counts as committed once its round's leader has decided so.
 - The messages that a committed checkpoint has received from a node are the first ones that the
   sender's committed checkpoint has sent to it: the very same messages, in the same order, and never an
   undone one whose number was used again.
@@ -71,10 +76,12 @@ checkpoint counts as committed once its round's leader has decided so.
   What it saves is its whole state at that moment.
 - A node, running or paused, loses steps only if it has crashed, or has received a message whose
   sending is undone at that moment.
-- No refusal, timeout, crash, restart or full disk changes any node's committed checkpoint, even if
-  the disk is the leader's own. When a round commits, the checkpoints of all the members that its
-  leader counted change at once, and no others. A leader that has space, and has received nothing
+- No refusal, timeout, cancel, crash, restart or full disk changes any node's committed checkpoint,
+  even if the disk is the leader's own. When a round commits, the checkpoints of all the members that
+  its leader counted change at once, and no others. A leader that has space, and has received nothing
   since its checkpoint, commits its current state at once and alone.
+- A node sends a cancel only if it was told to cancel while it was up, and only for the round that it
+  was in then. A cancel that arrives can discard only the round that it names.
 - A message that's in a node's committed checkpoint is in all its later ones. One that was sent to it,
   and is neither in that checkpoint nor undone, is still in its sender's log to be replayed.
 - A rollback restores the committed checkpoint, and never while the node is in doubt about a newer one.
@@ -96,6 +103,7 @@ src/cluster.tests drives the nodes in random hostile orders, and judges them by 
 - Every round ends and every node resumes, and a round with nothing in its way commits.
 - A node saves only for a round with a member that depends on it, and a committed round has just the
   nodes that its leader depends on. A lone crash rolls back all the nodes that depend on it, each once.
+- A round is said to be canceled only by a node that canceled while it was in that round.
 - The recorded participants, lost steps, replayed messages and totals are those of the histories.
 
 src/report.tests compares the printed report of generated scripts with a plain model's, where each
@@ -110,6 +118,9 @@ tested too. So are these:
 - A run with autosaves prints what it would if someone looked at every node in every tick, placed
   `checkpoint` lines by the rules, and counted the paused ticks. It ends, and loses no message, however
   long its faults last.
+- A leader's `cancel` line ends its round at that tick. If no packet is lost, a member's round is over
+  within `--max-delay` ticks, and a lost cancel is sent again unless the member has crashed. A line
+  that finds its node down or in no round changes no report, except by being the last line.
 
 ## What's checked at run time
 That a replay is asked to start from a message that the log has, or from its end, is checked at each
@@ -123,6 +134,8 @@ down or paused for 3,600,000 ticks, take under a tenth of a second.
 An autosave costs no more than a `checkpoint` line, and waiting for one costs nothing, however large
 the age or the holding off. The longest fault gives a node about 30 tries. A million messages among ten
 nodes that all have `autosave 0` take about five times as long as with it off, and print 250 MB.
+
+A member that cancels 14,400 times while its leader is down takes under a tenth of a second.
 
 These waits can still be slow:
 - Whenever a waiting node sends or hears something new, up to two whole retries are simulated, with up
