@@ -66,36 +66,35 @@ The rounds follow Koo and Toueg's, and are made to survive lost packets and furt
 ## What's proved
 These hold for any number of nodes, any crashes and cancels, and any loss, delay or repetition of
 packets. A checkpoint counts as committed once its round's leader has decided so.
-- The messages that a committed checkpoint has received from a node are the first ones that the
-  sender's committed checkpoint has sent to it: the very same messages, in the same order, and never an
-  undone one whose number was used again.
-- A packet makes a running node pause, save or lose steps only if it's a request for messages that
-  the node hasn't saved, or a notice that undoes messages that it has received. No retry timer,
-  restart or full disk makes it pause.
+- The committed checkpoints never show a message as received that was not yet sent. What one has
+  received from a node is the start of what that node's has sent to it: the same messages, in order.
+- A running node stops only if it crashes, leads a round, learns that a message it received was undone,
+  or gets a request to save messages that its checkpoint lacks. That request may come from a round
+  that's already discarded or canceled.
 - A node saves only for such a request or for a round that it leads, and only if its disk has space.
   What it saves is its whole state at that moment.
-- A node, running or paused, loses steps only if it has crashed, or has received a message whose
-  sending is undone at that moment.
-- No refusal, timeout, cancel, crash, restart or full disk changes any node's committed checkpoint,
-  even if the disk is the leader's own. When a round commits, the checkpoints of all the members that
-  its leader counted change at once, and no others. A leader that has space, and has received nothing
-  since its checkpoint, commits its current state at once and alone.
-- A node sends a cancel only if it was told to cancel while it was up, and only for the round that it
-  was in then. A cancel that arrives can discard only the round that it names.
-- A message that's in a node's committed checkpoint is in all its later ones. One that was sent to it,
-  and is neither in that checkpoint nor undone, is still in its sender's log to be replayed.
-- A rollback restores the committed checkpoint, and never while the node is in doubt about a newer one.
+- A node loses steps only if it has crashed, or has received a message whose sending has been undone.
+- No refusal, timeout, cancel, crash, restart or full disk changes any node's committed checkpoint.
+- When a round commits, the checkpoints of its leader and of the members that the leader has heard
+  from all change at once, and no others do. That these are just the nodes that the leader depends on
+  is only tested.
+- A leader that has space, and has received nothing since its checkpoint, commits at once and alone.
+- A member sends a cancel only if it was told to while it was up. That cancel can discard only the
+  round that the member was in then, and never a later one.
+- A message that's in a node's committed checkpoint is in all its later ones. Any other message that
+  was sent to it, and not undone, is still in its sender's log to be replayed.
+- A rollback restores the committed checkpoint. A node that has saved for a round doesn't roll back
+  until it knows whether that round committed.
 - Whenever a node is running, what each other node has received from it is the start of what it has
   sent: nothing is repeated, skipped, reordered or left over from before a rollback.
 
-These proofs stop at src/cluster.stet, where the main claims are. They're about what the nodes hold, and
-not about what's printed. They say what never happens, so nodes that delivered nothing, or refused
-every request, would satisfy them.
+These proofs are about what the nodes hold (src/cluster.stet has the main claims), and not about the
+script, the clock or the report. They don't show that a message ever arrives, that a round or a pause
+ever ends, or that the program never stops with an internal error. Those are only tested.
 
-Apart from those, the tick that's worked out for a node's next autosave is proved to be the first at
-which a step that was noted as unsaved is old enough and the holding off is over, and never to be after
-the last line's. Noting steps, commits and rollbacks, how long a node holds off, and beginning the
-round at that tick are only tested.
+For autosaves, one calculation is proved. Given a node's unsaved steps, its `AGE`, the end of its holding
+off and the last line's tick, it picks the earliest tick that the rules allow, or none if there's none.
+Keeping track of those four, and beginning the round at that tick, are only tested.
 
 ## What's only tested
 src/cluster.tests drives the nodes in random hostile orders, and judges them by their full histories:
