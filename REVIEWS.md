@@ -85,3 +85,61 @@ README.md or NOTES.md allows each of these, but they could hurt a user.
        2 c send a z
        2 a crash 2
        3 c checkpoint
+
+## 2027-01-08, second review, at commit d80f7e8
+No new bug was found. The code hasn't changed since the review above, and its bug is still there.
+
+### What was tried
+- 220,000 random scripts of 2 to 40 nodes, on a copy that also prints each event. A separate checker
+  rebuilt the nodes' histories, and judged who saved and who rolled back, the order of messages, the
+  replays, the totals, the paused ticks, and when each autosave began. It also asked of each long pause
+  whether NOTES.md allows it. The bug above accounts for 167 scripts, and question 7 for 37. Nothing else
+  failed.
+- 5,000 scripts, each changed in ways that shouldn't matter: all ticks shifted, the lines reordered, an
+  idle node that cancels, and an unrelated run in the same file. With their `cancel` lines removed, they
+  print just what they did before that command was added. Another 4,000, of up to 40 nodes, print the
+  same as a build that skips no retries.
+- Every character from `!` up as a name. Each is refused, or prints as written in the lists and totals.
+  Also NUL bytes, lone carriage returns, a script cut inside a character, negative seeds, closed input
+  and output, the program piped into itself, and the cases in examples.jsonl and ticket.jsonl.
+- 23 large runs, with nodes that crash again and again, autosaves behind a node that's down, and many
+  leaders at once. Those in question 10 were slow, one other took 8 seconds, and the rest under 4.
+
+### For the owner to decide
+The documents don't clearly rule these out, but they could hurt a user. The numbers go on from above.
+
+7. **Should a late request draw in a node that nobody depends on any more?** With `--seed 18`, both nodes
+   have undone `login` by tick 10, and the round is discarded. The driver sends it anew at tick 12, and
+   the proxy's old request arrives at 13. The driver saves, though nobody has heard anything that it now
+   holds, and has 100,006 paused ticks. Rule 2 holds only if an undone message still counts as heard,
+   which is how the tests read it. README.md does say that a request may come from a discarded round.
+
+       nodes proxy driver
+       0 driver autosave off
+       0 driver send proxy login
+       10 proxy checkpoint
+       10 proxy crash 0
+       10 driver crash 0
+       12 proxy crash 100000
+
+8. **Should "is in another round" make an autosave hold off for longer and longer?** Question 2 needs no
+   fault at all. Take `nodes proxy ledger driver`, with `autosave 10` for the proxy and the driver. At
+   ticks 0, 10, ... 390, have `ledger send proxy x` and `proxy send driver y`, and end with
+   `400 driver crash 1`. With no options, the proxy refuses all six of the driver's autosaves, so the
+   driver **loses all 40 of its steps.** With the driver first on the `nodes` line, it loses 2. That's an
+   unlucky seed: only one other of the first 20 loses more than 7. But longer runs of this kind reached
+   `try 10`, with 3,600 ticks between commits at an age of 6.
+9. **Should messages queue without the documents saying so?** A node has at most 32 messages on their
+   way to another, so they can be thousands of ticks late with no fault or loss. Let a driver send the
+   proxy one message at each of ticks 0 to 14,399, with `--max-delay 50`. When the proxy crashes at tick
+   14500, it has received 8,359 of them, and so the report says that it lost 8,359 steps, and not 14,400.
+   None is lost in the end. NOTES.md has no such rule, and README.md mentions 32 only as a retry's cost.
+10. **Are these costs acceptable?** Let 100 nodes each send all the others a message, and let one begin a
+    checkpoint and then be down for 3,600,000 ticks. If the others crash briefly 999 times in all, the
+    run takes 16 seconds in place of 0.1, and with 300 nodes it was stopped after a minute. README.md
+    names that kind of wait. It doesn't say that memory grows with each send that's done again: a driver
+    that sends 14,400 messages, never saves and crashes 700 times takes 13 seconds and **about 1 GB,**
+    for a report of 84 kB.
+11. **Should a lone carriage return be refused?** It doesn't end a line, so whatever follows it in a label
+    or a comment is swallowed with no warning. `0 a send b x`, a carriage return and `5 b crash 1` run
+    with no crash, and exit 0.
