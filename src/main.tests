@@ -851,6 +851,127 @@ test "a word after `cancel` is a mistake, whose message lists the command as the
   })
 }
 
+test "short rounds that get in an autosave's way don't make it hold off ever longer"
+    with scenarios {
+  input = """
+    nodes proxy ledger driver
+    0 driver autosave 6
+    0 ledger send proxy balance
+    0 proxy send driver page
+    7 proxy checkpoint
+    10 ledger send proxy balance
+    10 proxy send driver page
+    12 proxy checkpoint
+    15 ledger send proxy balance
+    15 proxy send driver page
+    20 proxy checkpoint
+    25 proxy send driver page
+    32 driver crash 1
+    """
+
+  expected = """
+    tick 7: proxy wants a checkpoint
+      participants: proxy, ledger
+      left alone:   driver
+      outcome:      committed at tick 9
+
+    tick 7: driver wants a checkpoint (autosave)
+      participants: driver
+      left alone:   proxy, ledger
+      outcome:      discarded at tick 9 (proxy is in another round)
+
+    tick 12: proxy wants a checkpoint
+      participants: proxy, ledger
+      left alone:   driver
+      outcome:      committed at tick 14
+
+    tick 12: driver wants a checkpoint (autosave, try 2)
+      participants: driver
+      left alone:   proxy, ledger
+      outcome:      discarded at tick 14 (proxy is in another round)
+
+    tick 20: proxy wants a checkpoint
+      participants: proxy, ledger
+      left alone:   driver
+      outcome:      committed at tick 22
+
+    tick 20: driver wants a checkpoint (autosave, try 3)
+      participants: driver
+      left alone:   proxy, ledger
+      outcome:      discarded at tick 22 (proxy is in another round)
+
+    tick 28: driver wants a checkpoint (autosave, try 4)
+      participants: driver, proxy
+      left alone:   ledger
+      outcome:      committed at tick 30
+
+    tick 32: driver crashes
+      rolled back:  driver
+      left alone:   proxy, ledger
+      lost steps:   driver 0
+      replayed:     none
+
+    node    steps  checkpoints  rollbacks  lost steps  paused ticks
+    proxy       7            4          0           0             8
+    ledger      3            3          0           0             6
+    driver      4            1          1           0             8
+    """
+
+  expect_report("--max-delay 1", input, expected)
+}
+
+test "a stuck round that refuses an autosave again still doubles its wait" with scenarios {
+  input = """
+    nodes ledger proxy driver
+    0 driver autosave 3
+    0 proxy send ledger debit
+    0 proxy send driver page
+    2 ledger checkpoint
+    3 ledger crash 20
+    40 driver autosave off
+    """
+
+  expected = """
+    tick 2: ledger wants a checkpoint
+      participants: ledger, proxy
+      left alone:   driver
+      outcome:      discarded at tick 3 (its leader crashed)
+
+    tick 3: ledger crashes
+      rolled back:  ledger
+      left alone:   proxy, driver
+      lost steps:   ledger 1
+      replayed:     proxy -> ledger: debit
+
+    tick 4: driver wants a checkpoint (autosave)
+      participants: driver
+      left alone:   ledger, proxy
+      outcome:      discarded at tick 6 (proxy is in another round)
+
+    tick 9: driver wants a checkpoint (autosave, try 2)
+      participants: driver
+      left alone:   ledger, proxy
+      outcome:      discarded at tick 11 (proxy is in another round)
+
+    tick 17: driver wants a checkpoint (autosave, try 3)
+      participants: driver
+      left alone:   ledger, proxy
+      outcome:      discarded at tick 19 (proxy is in another round)
+
+    tick 31: driver wants a checkpoint (autosave, try 4)
+      participants: driver, proxy
+      left alone:   ledger
+      outcome:      committed at tick 33
+
+    node    steps  checkpoints  rollbacks  lost steps  paused ticks
+    ledger      1            0          1           1             3
+    proxy       2            1          0           0            25
+    driver      1            1          0           0             8
+    """
+
+  expect_report("--max-delay 1", input, expected)
+}
+
 test "each mistake has its exit code" with scenarios {
   with_tool(() => {
     expect run_command("", input: "nodes a\n1 b checkpoint") == CommandResult {
