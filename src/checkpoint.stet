@@ -20,9 +20,9 @@ const patience = 8
 pub data Round { leader: NodeId, number: Size }
 
 pub type Refusal =
-  | no_space  // Its disk can't hold another checkpoint.
-  | busy      // It's in another round.
-  | undone    // A crash has undone the messages that it was asked to save.
+  | no_space     // Its disk can't hold another checkpoint.
+  | busy(Round)  // It's in this other round.
+  | undone       // A crash has undone the messages that it was asked to save.
 
 pub type Verdict = commit | discard
 
@@ -291,7 +291,7 @@ fn Checkpoints.answer(
   } else if @tentative is some(held) {
     // Of two rounds that meet, the one with the lower leader waits, and its asker will ask again.
     // The other fails, so that they can't wait for each other.
-    if held.round.leader < round.leader { refuse(round, :busy, edit out) }
+    if held.round.leader < round.leader { refuse(round, :busy(held.round), edit out) }
   } else if received > live.sent.of(asker) {
     refuse(round, :undone, edit out)
   } else if not has_space {

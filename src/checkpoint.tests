@@ -149,7 +149,8 @@ test "of two rounds that need each other's leader, the lower leader's commits" {
   group.deliver_all()
   group.retry(0)
   group.deliver_all()
-  expect group.outcomes == [:refused(0, :busy), :committed] and group.saved() == [0, 1]
+  expect group.outcomes == [:refused(0, :busy(Round { leader: 0, number: 1 })), :committed]
+  expect group.saved() == [0, 1]
 }
 
 // Node 0 leads and node 1 has joined. Their packets so far, and so the request to 2, are lost.

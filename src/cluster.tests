@@ -90,10 +90,18 @@ fn Trial.observe(edit self, reaction: Reaction) {
     }
   }
 
+  for ticket in reaction.tickets { @judge_packet(@cluster.packets[ticket]) }
+
   // Rule 4: outside a round, a node holds the checkpoint of the last round that committed with it.
   checkpoints = @cluster.nodes[id].checkpoints
   expect checkpoints.tentative is not none
     or checkpoints.committed.steps == @histories[id].committed
+}
+
+fn Trial.judge_packet(self, packet: Packet) {
+  if packet.body is :checkpoint(:refusal(_, :busy(round))) {
+    expect @last_saved.get(packet.from) == round
+  }
 }
 
 fn Trial.hear(edit self, id: NodeId, from: NodeId, payload: Int) {

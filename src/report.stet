@@ -50,7 +50,7 @@ fn describe_outcome(outcome: Outcome, tick: Int, names: [Text]) -> Text {
 
 table describe_refusal(refusal: Refusal) -> Str {
   :no_space => "has a full disk"
-  :busy     => "is in another round"
+  :busy(_)  => "is in another round"
   :undone   => "has undone messages that it was asked to save"
 }
 
