@@ -537,7 +537,9 @@ data Minder {
   age: u32? = none,
   step_ticks: List<Int> = [],    // When each of the node's steps was taken, saved or not.
   round: Round? = none,          // The autosave whose ending it has yet to see.
+  age_at_start: u32 = 0,         // The setting when that began.
   waits: List<(Int, Int)> = [],  // The tick of each counted discard, and the wait that followed.
+  refusers: List<Round> = [],    // The other rounds that caused those discards.
   commits_seen: Int = 0,
   rollbacks_seen: Int = 0,
   paused_ticks: Int = 0,
@@ -552,17 +554,26 @@ fn Minder.look(edit self, simulation: Simulation, id: NodeId, tick: Int) {
 
   while @step_ticks.size < node.live.steps { @step_ticks.push(tick) }
   if @round is some(round) and simulation.record.attempts[round].ending is some(ending) {
-    wait = if @waits.last() is some(last) {
-      2 * last.1
-    } else {
-      2 * Int(simulation.network.max_delay) + 1
-    }
-
-    if ending.outcome is not :committed { @waits.push((ending.tick, wait)) }
+    if ending.outcome is not :committed { @hold_off(ending, simulation.network) }
     @round = none
   }
 
-  if replace(edit @commits_seen, progress.checkpoints) < progress.checkpoints { @waits.clear() }
+  if replace(edit @commits_seen, progress.checkpoints) < progress.checkpoints {
+    @waits.clear()
+    @refusers.clear()
+  }
+}
+
+fn Minder.hold_off(edit self, ending: Ending, network: Network) {
+  wait = match (@waits.last(), ending.outcome) {
+    (none, _) => 2 * Int(network.max_delay) + 1
+    (some((_, last)), :refused(_, :busy(other)))
+      if last >= @age_at_start and not @refusers.has(other) => last
+    (some((_, last)), _) => 2 * last
+  }
+
+  @waits.push((ending.tick, wait))
+  if ending.outcome is :refused(_, :busy(other)) { @refusers.push(other) }
 }
 
 fn Minder.wants_checkpoint(self, node: Node, tick: Int) -> Bool {
@@ -595,6 +606,7 @@ fn run_by_hand(planned: Script, network: Network) -> Record {
         simulation.follow(Line { tick, node: id, command: :checkpoint })
         some(:attempt(round)) = simulation.record.entries.last() else panic("a round has begun")
         minder.round = round
+        minder.age_at_start = minder.age else panic("it's due")
         simulation.record.note_autosave(round, minder.waits.size + 1)
       }
 
@@ -651,6 +663,68 @@ test "a run with autosaves ends and loses nothing, however long its faults last"
   var rng = random.new(seed)
   planned = either_script(each(1, 10_000_000), edit rng)
   expect_nothing_is_lost(planned, random_network(edit rng))
+}
+
+type SmallAge = u32 where it <= 40
+
+// Nothing goes wrong here. But a keeps hearing from b, and c from a, and a begins a short round
+// just before nearly every autosave of c's.
+test "however many short rounds get in its way, a node tries again within twice its age" (
+  age: SmallAge,
+  pause: Pause,
+  seed: Int,
+) {
+  network = steady_network(1 + pause % 3)
+  var simulation = Simulation(3, network, last_tick: 1000), rng = random.new(seed)
+  simulation.follow(Line { tick: 0, node: 2, command: :autosave(age) })
+  for tick in u32(0)..=1000 {
+    simulation.run_until(tick)
+    simulation.follow(Line { tick, node: 1, command: :act(:send(0, "hi")) })
+    simulation.follow(Line { tick, node: 0, command: :act(:send(2, "hi")) })
+    if simulation.next_autosave(2) == Int(tick) and rng.below(20) > 0 {
+      simulation.follow(Line { tick, node: 0, command: :checkpoint })
+    }
+  }
+
+  simulation.run_until(Int.max_value())
+  tries = simulation.record.attempts.values().filter(attempt => attempt.leader == 2)
+  expect tries.any(attempt => attempt.ending?.outcome is some(:refused(_, :busy(_))))
+  for at, attempt in tries {
+    some(Ending { tick, outcome: :refused(_, _) }) = attempt.ending else continue
+    expect (tries.get(at + 1)?.tick else 1000) - tick <= max(2 * Int(age), network.retry_period())
+  }
+}
+
+// c and d are stuck in the rounds of a and b. The network decides whose refusal e hears first.
+test "stuck rounds cost few autosaves, even if they take turns to refuse" (
+  age: SmallAge,
+  seed: Int,
+) {
+  input = """
+    nodes a b c d e
+    0 c send a hi
+    0 d send b hi
+    0 c send e hi
+    0 d send e hi
+    10 a checkpoint
+    10 a crash 4000000000
+    10 b checkpoint
+    10 b crash 4000000000
+    20 e autosave {age}
+    4000000000 e work 1
+    """
+
+  record = run(script.parse(input), Network { seed, max_delay: 3, loss: 0, repeats: 0 })
+  expect 29 <= record.attempts.count((_, attempt) => attempt.leader == 4) <= 32
+}
+
+test "an autosave's wait goes by the age that it began with" {
+  (first, later, wait) = each((3, 4, 3), (4, 3, 6))
+  heard = ["0 b send a hi", "0 a send c hi", "5 a checkpoint", "5 c autosave {first}"]
+  again = ["8 b send a hi", "8 a send c hi", "10 a checkpoint", "11 c autosave {later}"]
+  record = play(heard[..] + again + ["99 d work 1"])
+  expect beginnings(record).filter(began => began.1 == 2)
+    == [(5, 2, 1), (10, 2, 2), (12 + wait, 2, 3)]
 }
 
 test "naps leave every timer and packet where it would have been, with autosaves" {
