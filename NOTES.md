@@ -1,7 +1,8 @@
 # Notes
 
 ## Open questions about the spec
-None.
+- If two rounds refuse the same autosave, has each of them "refused one of this node's autosaves"? For
+  now only the one that it was discarded for has, which is the one whose member the report names.
 
 ## Rules that must always hold
 1. The committed checkpoints never show a message as received that was not yet sent.
@@ -19,7 +20,8 @@ None.
    report on a network with nothing left to chance.
 9. A node begins an autosave just when the rules below say: never with nothing old enough to save, and
    never a tick late.
-10. An autosave keeps every rule that any other checkpoint keeps, and every run ends.
+10. An autosave keeps every rule that any other checkpoint keeps. Every run ends, and a fault of billions
+    of ticks costs few autosaves.
 11. A cancel by itself costs no node a step or a message.
 12. A cancel calls off only the round that its node was in at that tick, and never a later one.
 
@@ -71,9 +73,12 @@ None.
   that's due, running and not holding off leads a round, just as for a `checkpoint` line. No autosave
   begins after the latest tick of any line, `autosave` and `cancel` lines included.
 - When an autosave is discarded at tick T, by a cancel or for any other reason, its leader holds off
-  until tick T + 2 × `--max-delay` + 1. Each further discard doubles that wait, without limit. A
-  `checkpoint` line's failure doesn't count. Only a commit that includes the node, whoever leads it,
-  ends the holding off early and starts the count afresh.
+  until tick T + 2 × `--max-delay` + 1. Each further discard doubles the last wait, without limit,
+  apart from the case below. A `checkpoint` line's failure doesn't count. Only a commit that includes
+  the node, whoever leads it, ends the holding off early and starts the count afresh.
+- After a discard with `is in another round`, the node waits as long as last time, if that was at least
+  the AGE that was set when this autosave began. The wait still doubles if that same round has refused
+  one of the node's autosaves since the last commit that included the node. Try numbers count both kinds.
 - An autosave's heading ends `(autosave)`, or `(autosave, try 2)` after one counted discard, and so on.
 - A node's `paused ticks` are those for which it was up but couldn't run, for any checkpoint round or
   rollback, even after the last line. A pause from tick 16 to tick 18 counts 2.

@@ -41,7 +41,9 @@ changes the direction of text.
 After a discarded autosave, a node holds off for 2 × `--max-delay` + 1 ticks before it tries again,
 and each further discard doubles that wait. So a long fault gives few attempts, but **a node may hold
 off for about as long again as the fault lasted.** A commit that includes the node ends that, so a
-`checkpoint` line after the fault can cut it short. [NOTES.md](NOTES.md) has the exact rules.
+`checkpoint` line after the fault can cut it short. Meeting another round is no fault: once the wait is
+at least `AGE`, that doubles it only if the same round has refused the node before.
+[NOTES.md](NOTES.md) has the exact rules.
 
 A `cancel` doesn't wait its turn. A leader discards its round at once, and gets back to work. A member
 has to ask its leader and hear back, so **it stays paused while the leader is down,** and a round that
@@ -117,6 +119,8 @@ tested too. So are these:
 - A run with autosaves prints what it would if someone looked at every node in every tick, placed
   `checkpoint` lines by the rules, and counted the paused ticks. It ends, and loses no message, however
   long its faults last.
+- However many short rounds refuse a node's autosaves, it tries again within twice its `AGE`, or after
+  the first wait if that's longer. Rounds that are stuck for billions of ticks give it about 30 tries.
 - A leader's `cancel` line ends its round at that tick. If no packet is lost, a member's round is over
   within `--max-delay` ticks, and a lost cancel is sent again unless the member has crashed. A line
   that finds its node down or in no round changes no report, except by being the last line.

@@ -1,13 +1,17 @@
 // When one node should lead a checkpoint round without a line that tells it to. A node has no
 // clock, so the simulation keeps this for it, and tells it what the node does.
+import ./checkpoint { Round }
 
 pub type Autosave {
   first_wait: Int,  // How long it holds off after one discard.
   last_tick: Int,   // The latest tick of any line.
   age: u32? = none,
   oldest_unsaved: Int? = none,
-  is_under_way: Bool = false,
-  discards: Size = 0,  // Of its autosaves, since the last commit that included the node.
+  under_way: u32? = none,  // The age that its open autosave began with, if it has one.
+  // These are about its autosaves since the last commit that included the node.
+  discards: Size = 0,
+  refusers: Set<Round> = Set(),  // The other rounds that they were discarded for.
+  last_wait: Int? = none,
   held_until: Int? = none,
   // For proofs only: the ticks at which the unsaved steps were taken.
   unsaved: ProofOnly<List<Int>> = proof_only([]),
@@ -53,7 +57,9 @@ pub fn Autosave.set(edit self, age: u32?) {
 
 // Returns which try this is, from 1.
 pub fn Autosave.begin(edit self) -> Int {
-  @is_under_way = true
+  require @age is not none
+
+  @under_way = @age
   @discards + 1
 }
 
@@ -66,6 +72,7 @@ pub fn Autosave.note_step(edit self, tick: Int) {
 pub fn Autosave.note_rollback(edit self) {
   claim @unsaved.is_empty() and @age == old @age
   claim @discards == old @discards and @held_until == old @held_until
+  claim @last_wait == old @last_wait and identical(@refusers, old @refusers)
 
   @oldest_unsaved = none
   @unsaved = proof_only([])
@@ -76,11 +83,22 @@ pub fn Autosave.note_commit(edit self) {
   self = Autosave { first_wait: @first_wait, last_tick: @last_tick, age: @age }
 }
 
-// A round that the node led has been discarded. It counts only if it was an autosave. The wait
-// can't overflow, since it doubles only if the one before it was over by the last tick.
-pub fn Autosave.note_discard(edit self, tick: Int) {
-  if not @is_under_way { return }
-  @is_under_way = false
-  @held_until = tick + @first_wait * 2.pow(@discards)
+// A round that the node led has been discarded, because of `refuser` if a node was in that other
+// round. It counts only if it was an autosave. The wait can't overflow, since it doubles only if
+// the one before it was over by the last tick.
+pub fn Autosave.note_discard(edit self, tick: Int, refuser: Round? = none) {
+  age = @under_way.take() else return
+
+  // To meet a round once is bad luck. To meet it again means that it's stuck behind a fault.
+  is_bad_luck = refuser is some(round) and not @refusers.has(round)
+  wait = match @last_wait {
+    none => @first_wait
+    some(last) if is_bad_luck and last >= age => last
+    some(last) => 2 * last
+  }
+
+  if refuser is some(round) { @refusers.add(round) }
+  @last_wait = wait
+  @held_until = tick + wait
   @discards += 1
 }

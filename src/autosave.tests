@@ -14,7 +14,7 @@ test "the oldest step decides, up to the last tick" {
   expect autosave.next_from(15) is none
 }
 
-test "each discard doubles the wait, so the longest run has few tries" {
+test "each discard for a fault doubles the wait, so the longest run has few tries" {
   var autosave = due_at_15(), ticks = List<Int>()
   while autosave.next_from(0) is some(tick) {
     ticks.push(tick)
@@ -46,4 +46,21 @@ test "a commit ends the holding off, and a rollback or a new setting doesn't" {
   autosave.note_step(16)
   expect autosave.next_from(16) == if has_committed { 16 } else { 18 }
   expect autosave.begin() == if has_committed { 1 } else { 2 }
+}
+
+test "a round that has refused before doubles the wait, until a commit and not a rollback" {
+  stuck = Round { leader: 0, number: 1 }
+  var autosave = due_at_15()
+  autosave.set(0)
+  _ = autosave.begin()
+  autosave.note_discard(15, stuck)
+  has_committed = each(true, false)
+  if has_committed { autosave.note_commit() } else { autosave.note_rollback() }
+  autosave.note_step(20)
+  for (tick, round) in [(20, Round { leader: 0, number: 2 }), (30, stuck)] {
+    _ = autosave.begin()
+    autosave.note_discard(tick, round)
+  }
+
+  expect autosave.next_from(30) == if has_committed { 33 } else { 36 }
 }

@@ -253,6 +253,8 @@ fn Simulation.update_autosaves(edit self, id: NodeId, event: Event) {
     :checkpoint(:ended(round, :committed)) => for member in @record.attempts[round].members {
       @agendas[member].autosave.note_commit()
     }
+    :checkpoint(:ended(_, :refused(_, :busy(other)))) =>
+      @agendas[id].autosave.note_discard(@now.tick, other)
     :checkpoint(:ended(_, _)) => @agendas[id].autosave.note_discard(@now.tick)
     :checkpoint(:began(_) | :saved(_)) | :crashed(_) => {}
   }
