@@ -24,6 +24,8 @@
     of ticks costs few autosaves.
 11. A cancel by itself costs no node a step or a message.
 12. A cancel calls off only the round that its node was in at that tick, and never a later one.
+13. A neighbor that's up never holds up a rollback that doesn't affect it, even if it has restarted
+    inside a round.
 
 ## Other rules that a user would notice
 - Every node starts with an empty committed checkpoint.

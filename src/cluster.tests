@@ -38,6 +38,9 @@ data Trial {
   undoings: List<Undoing> = [],
   cancels: Set<(NodeId, Round)> = Set(),  // Who has canceled, and the last round it had saved for.
   last_saved: Map<NodeId, Round> = Map(),
+  // The notices that undid something that their receiver had heard, as (receiver, sender,
+  // generation).
+  undoing_notices: Set<(NodeId, NodeId, Size)> = Set(),
   record: Record,  // What the report would be made from. It's judged too.
 }
 
@@ -140,15 +143,16 @@ fn Trial.commit(edit self, round: Round) {
   }
 }
 
-fn Trial.has_heard_undone(self, receiver: NodeId) -> Bool {
-  @histories[receiver].steps.any(step => {
-    step is :heard(sender, payload) and not @histories[sender].steps.has(:sent(receiver, payload))
-  })
+fn Trial.has_heard_undone(self, receiver: NodeId, sender: NodeId) -> Bool {
+  sent = sent_to(@histories[sender].steps, receiver)
+  heard_from(@histories[receiver].steps, sender).any(payload => not sent.has(payload))
 }
 
 fn Trial.roll_back(edit self, id: NodeId, cause: Crash, steps: Size) {
   // Rule 3.
-  expect @crashed.has(id) or @has_heard_undone(id)
+  expect @crashed.has(id) or @histories[id].steps.any(step => {
+    step is :heard(sender, _) and @has_heard_undone(id, sender)
+  })
 
   // Rule 4.
   expect steps == @histories[id].committed
@@ -186,10 +190,26 @@ fn Trial.reachable(self, start: NodeId, leads_to: fn(NodeId, NodeId) -> Bool) ->
   found
 }
 
+fn Trial.deliver(edit self, ticket: Ticket) {
+  Packet { from, to, body } = copy @cluster.packets[ticket]
+  is_up = @cluster.nodes[to].is_running() or @cluster.nodes[to].is_paused()
+  reaction = @cluster.deliver(ticket)
+
+  // Rule 13.
+  if is_up and body is :rollback(:notice(notice)) {
+    if @has_heard_undone(to, from) { @undoing_notices.add((to, from, notice.generation)) }
+    reply = Packet { from: to, to: from, body: :rollback(:reply(notice.generation, false)) }
+    expect @undoing_notices.has((to, from, notice.generation))
+      or reaction.tickets.any(answer => @cluster.packets[answer] == reply)
+  }
+
+  @observe(reaction)
+}
+
 // Delivers any packet, and sometimes leaves a copy of it behind.
 fn Trial.deliver_any(edit self, edit rng: random.Rng) {
   ticket = rng.choice(@cluster.packets.keys()) else return
-  @observe(@cluster.deliver(ticket))
+  @deliver(ticket)
   if rng.below(8) > 0 { @cluster.drop_packet(ticket) }
 }
 

@@ -434,6 +434,12 @@ fn Node.handle_notice(edit self, from: NodeId, notice: Notice, edit out: Output)
       and identical(@live, @checkpoints.committed)
       and @mode is :recovering(_))
 
+  // Rule 13: it answers at once, unless the notice undoes or undid a message that it has heard.
+  claim (old self).end(from).is_undone_by(notice)
+    or (@mode is :recovering(recovery) and recovery.was_caused_by(from, notice.generation))
+    or (@link_to(from).peer_generation >= notice.generation
+      and out.messages.last() == (from, :rollback(:reply(notice.generation, false))))
+
   if notice.generation > @link(from).peer_generation {
     has_heard_undone = @live.received.of(from) > notice.sent
     if @checkpoints.tentative is not none and (has_heard_undone or @mode is :restarted) {

@@ -839,3 +839,49 @@ test "a leader's cancel ends the naps of the nodes that wait for it" {
   each_tick = List.filled_by(35, at => "{at} b work 0").join("\n")
   expect_naps_change_nothing(script.parse("nodes a b c d\n{lines.join("\n")}\n{each_tick}"), 1)
 }
+
+type Count = Int where 0 <= it <= 100
+
+// b sends c these many messages before and after its own checkpoint, and hears one from c. From
+// tick 100 it's stuck in the round of a, which is down until long after the last line.
+fn stuck_sender(saved: Count, unsaved: Count, lines: Str) -> Script {
+  before = "1 b send c hi\n".repeat(saved) + "1 b checkpoint\n"
+  after = "1 b send c hi\n".repeat(unsaved) + "1 b send a hi\n"
+  stuck = "1 c send b hi\n1 c checkpoint\n100 a checkpoint\n100 a crash 9999\n"
+  script.parse("nodes a b c d\n{before}{after}{stuck}{lines}")
+}
+
+// c's steps, and whether it's running, at each tick from its crash at 200.
+fn recovery_of_c(planned: Script, network: Network) -> List<(Steps, Bool)> {
+  var simulation = Simulation(4, network), seen = List<(Steps, Bool)>()
+  for tick in 0..400 {
+    simulation.run_until(tick)
+    for line in planned.lines.filter(line => line.tick == tick) { simulation.follow(line) }
+    node = simulation.cluster.nodes[2]
+    if tick >= 200 { seen.push((node.live.steps, node.is_running())) }
+  }
+
+  seen
+}
+
+test "a neighbor that has restarted in its round answers and replays as if it hadn't crashed" (
+  saved: Count,
+  unsaved: Count,
+  pause: Pause,
+) {
+  network = steady_network(each(1, 2))
+  crash = "200 c crash {pause}\n"
+  expect recovery_of_c(stuck_sender(saved, unsaved, "{crash}150 b crash {pause}"), network)
+    == recovery_of_c(stuck_sender(saved, unsaved, crash), network)
+}
+
+test "a neighbor that's stuck in its round finishes a replay, whenever it crashes" (
+  saved: Count,
+  unsaved: Count,
+) {
+  crashes = "200 c crash 1\n{each("", "150 b crash 1")}\n{each(199..210)} b crash 2"
+  planned = stuck_sender(each(saved, 33), each(unsaved, 0), crashes)
+  messages = planned.lines.count(line => line.command is :act(:send(2, _)))
+  expect recovery_of_c(planned, steady_network(1)).last() == (Steps(1 + messages), true)
+  expect_naps_change_nothing(planned, 1)
+}
