@@ -52,6 +52,10 @@
   for the nodes that its members have talked to since their checkpoints, even while those are down, and
   for no others. Talk that an earlier rollback has finished undoing doesn't count, and a neighbor that
   it doesn't affect answers even from inside a checkpoint round.
+- A neighbor that has restarted inside a round is affected only if what it saved for that round has a
+  message that the rollback undoes. Otherwise it answers, and replays all that it had sent. If its round
+  is then discarded, its own rollback may undo some of those. Apart from replays, it gets no further
+  than the first 32 messages in each of its logs until it hears the verdict.
 - When crashes overlap, a node may roll back more than once. Each rollback is listed under the crash
   that reached it.
 - A crash of a node that's already down only keeps it down until the later of the two ends. In

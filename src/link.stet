@@ -21,6 +21,7 @@ pub type Link {
   pub readonly peer_generation: Size = 0,
   log: Deque<Payload> = Deque(),
   pub readonly log_start: Size = 0,  // The number of the first message in the log.
+  replay_end: Size = 0,  // The number after the last message that the peer's rollback needs.
   // These are lost in a crash.
   pub readonly acknowledged: Size = 0,
   transmitted: Size = 0,
@@ -121,6 +122,11 @@ pub fn Link.is_unmoved_by(self, message: Message, received: Size) -> Bool {
     or (message.content is :data(number, _) and (number < received or @inbox.has(number)))
 }
 
+// Whether this is an acknowledgment that an unfinished replay may be waiting for.
+pub fn Link.is_replay_ack(self, message: Message) -> Bool {
+  message.content is :ack(_, _) and @acknowledged < @replay_end
+}
+
 // Handles a packet from the peer, and returns the replies. The node has `received` of the peer's
 // messages, and `saved` of those are in its committed checkpoint.
 pub fn Link.handle(edit self, message: Message, received: Size, saved: Size) -> List<Message> {
@@ -170,7 +176,9 @@ fn Link.stamp(self, content: Content) -> Message {
   Message { sender_generation: @generation, receiver_generation: @peer_generation, content }
 }
 
+// A replay is forgotten if it's over, or if retries alone will finish it.
 pub fn Link.crash(edit self) {
+  if @replay_end <= max(@acknowledged, @log_start + window) { @replay_end = 0 }
   @acknowledged = @log_start
   @transmitted = @log_start
   @inbox.clear()
@@ -186,6 +194,7 @@ pub fn Link.roll_back(edit self, sent: Size, received: Size) {
   while @log.size > sent - @log_start { _ = @log.pop_back() }
   @said = proof_only(@said[..sent])
   @heard = proof_only(@heard[..min(received, @heard.size)])
+  @replay_end = min(@replay_end, sent)
   @acknowledged = min(@acknowledged, sent)
   @transmitted = @acknowledged
 }
@@ -200,6 +209,7 @@ pub fn Link.follow_peer(edit self, generation: Size, received: Size) -> List<Mes
   @peer_generation = generation
   @inbox.clear()  // The peer sends again whichever of these it hasn't undone.
   @forget_before(received)
+  @replay_end = @sent()
   @acknowledged = received
   @retry()
 }

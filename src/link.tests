@@ -67,3 +67,15 @@ test "an acknowledgment of an undone message doesn't count for the one that reus
   _ = sender.handle(late_ack, 0, 0)
   expect sender.is_waiting()
 }
+
+test "after a crash, acknowledgments matter only to a replay that retries can't finish" {
+  (count, replayed, matters) = each((33, 0, true), (33, 32, true), (33, 33, false), (32, 0, false))
+  var sender = Link(), receiver = Link()
+  for payload in 0..count { _ = sender.send(payload) }
+  expect not sender.is_replay_ack(receiver.ack(1, 0))
+  receiver.roll_back(0, 0)
+  _ = sender.follow_peer(receiver.generation, 0)
+  _ = sender.handle(receiver.ack(replayed, 0), 0, 0)
+  sender.crash()
+  expect sender.is_replay_ack(receiver.ack(1, 0)) == matters
+}

@@ -140,11 +140,16 @@ spec fn Node.is_concerned_by(self, from: NodeId, body: Body) -> Bool {
   }
 }
 
+// Until it knows which checkpoint to restore, a node uses its links only to send what they hold.
+fn Node.ignores(self, from: NodeId, message: link.Message) -> Bool {
+  @mode is :restarted and not (@links.get(from) is some(link) and link.is_replay_ack(message))
+}
+
 // Whether a packet is sure to leave this node as it is, though it may get an answer.
 pub fn Node.is_unmoved_by(self, from: NodeId, body: Body) -> Bool {
   if @mode is :down { return true }
   match body {
-    :link(_) if @mode is :restarted => true
+    :link(message) if @ignores(from, message) => true
     :link(message) =>
       @links.get(from) is some(link) and link.is_unmoved_by(message, @live.received.of(from))
     :checkpoint(:request(round, received)) =>
@@ -184,7 +189,7 @@ pub fn Node.handle(edit self, from: NodeId, body: Body) -> Output {
   if @mode is :down { return out }
   was_running = @is_running()
   match body {
-    :link(message) => if @mode is not :restarted { @handle_link(from, message, edit out) }
+    :link(message) => if not @ignores(from, message) { @handle_link(from, message, edit out) }
     :checkpoint(message) =>
       @post_checkpoint(@checkpoints.handle(from, message, @live, @has_space), edit out)
     :rollback(:notice(notice)) => @handle_notice(from, notice, edit out)
@@ -287,6 +292,15 @@ fn Node.retry(edit self, edit out: Output) {
 
 // How many of a peer's messages are in the committed checkpoint.
 fn Node.saved_from(self, peer: NodeId) -> Size { @checkpoints.committed.received.of(peer) }
+
+// How many it has received. If it has restarted in a round, they're only in what it saved for that.
+fn Node.heard_from(self, peer: NodeId) -> Size {
+  if @checkpoints.tentative is some(held) {
+    held.state.received.of(peer)
+  } else {
+    @live.received.of(peer)
+  }
+}
 
 fn Node.handle_link(edit self, from: NodeId, message: link.Message, edit out: Output) {
   proved require @is_in_order() and out.messages.is_empty()
@@ -441,8 +455,8 @@ fn Node.handle_notice(edit self, from: NodeId, notice: Notice, edit out: Output)
       and out.messages.last() == (from, :rollback(:reply(notice.generation, false))))
 
   if notice.generation > @link(from).peer_generation {
-    has_heard_undone = @live.received.of(from) > notice.sent
-    if @checkpoints.tentative is not none and (has_heard_undone or @mode is :restarted) {
+    has_heard_undone = @heard_from(from) > notice.sent
+    if has_heard_undone and @checkpoints.tentative is not none {
       @hold_notice(from, notice)
       return
     }

@@ -157,11 +157,12 @@ test "a replayed message is a new step" {
 
 fn paused_ticks(record: Record) -> List<Int> { record.nodes.map(node => node.paused_ticks) }
 
-// a leads from tick 5 to 6, and rolls back from 55 to 57. b saves at 6, is down from 10 to 30,
-// hears the verdict at 56, and ends its rollback at 58.
+// a leads from tick 5 to 6, and rolls back from 55 to 57. b saves at 6, and is down from 10 to 30.
+// At 56 it replays its message, and then hears the verdict and undoes it. So a rolls back again
+// from 57 to 61, and b ends its rollback at 60.
 test "a wait for a verdict or a rollback is a pause, apart from the time spent down" {
   record = play(["0 b send a hi", "5 a checkpoint", "6 a crash 49", "10 b crash 20"])
-  expect paused_ticks(record) == [1 + 2, 4 + 28, 0, 0]
+  expect paused_ticks(record) == [1 + 2 + 4, 4 + 30, 0, 0]
 }
 
 type Member = Int where 0 <= it <= 3
@@ -506,7 +507,9 @@ test "the longest crash doesn't make a run hang" {
 
 test "a member that restarts while its leader is down for the longest time doesn't make a run hang" {
   heard = ["0 b send a hi", "0 b send c hi", "5 a checkpoint", "5 a crash 4294967295"]
-  expect losses(play(heard + ["9 b crash 1"])) == [(0, 1), (1, 2), (2, 1)]
+
+  // a loses the replayed message again, when b hears the verdict and undoes it.
+  expect losses(play(heard + ["9 b crash 1"])) == [(0, 1), (1, 2), (0, 1), (2, 1)]
 }
 
 // A busy script, with `autosave` lines and a little work put in among its own.
