@@ -26,6 +26,7 @@
 12. A cancel calls off only the round that its node was in at that tick, and never a later one.
 13. A neighbor that's up never holds up a rollback that doesn't affect it, even if it has restarted
     inside a round.
+14. From its cancel on, a member asks no node to save for that round, unless a crash makes it forget.
 
 ## Other rules that a user would notice
 - Every node starts with an empty committed checkpoint.

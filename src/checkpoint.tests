@@ -217,3 +217,13 @@ test "neither a late cancel nor its member's retries call off the next round" {
   group.deliver_all()
   expect group.outcomes == [:canceled(1), :committed] and group.saved() == [0, 1, 2]
 }
+
+test "a request that was on its way when its member canceled still counts" {
+  var group = group_after([(1, 0), (2, 1)])
+  group.begin(0)
+  group.deliver_one()
+  group.cancel(1)
+  group.deliver_one()
+  group.deliver_one()
+  expect group.nodes[2].is_in(Round { leader: 0, number: 1 })
+}

@@ -37,6 +37,7 @@ data Trial {
   crashed: Set<NodeId> = Set(),  // The nodes that have crashed, and not rolled back yet.
   undoings: List<Undoing> = [],
   cancels: Set<(NodeId, Round)> = Set(),  // Who has canceled, and the last round it had saved for.
+  standing_cancels: Set<(NodeId, Round)> = Set(),  // Those that no crash has wiped out.
   last_saved: Map<NodeId, Round> = Map(),
   // The notices that undid something that their receiver had heard, as (receiver, sender,
   // generation).
@@ -49,6 +50,10 @@ fn Trial.new(size: Size) -> Trial {
 }
 
 fn Trial.size(self) -> Size { @histories.size }
+
+fn Trial.is_up(self, id: NodeId) -> Bool {
+  @cluster.nodes[id].is_running() or @cluster.nodes[id].is_paused()
+}
 
 fn Trial.rollbacks(self) -> List<NodeId> { @undoings.map(undoing => undoing.node) }
 
@@ -73,7 +78,11 @@ fn Trial.send(edit self, from: NodeId, to: NodeId) {
 }
 
 fn Trial.cancel(edit self, id: NodeId) {
-  if @last_saved.get(id) is some(round) { @cancels.add((id, round)) }
+  if @last_saved.get(id) is some(round) {
+    @cancels.add((id, round))
+    if @is_up(id) { @standing_cancels.add((id, round)) }
+  }
+
   @apply(id, :cancel_checkpoint)
 }
 
@@ -88,7 +97,10 @@ fn Trial.observe(edit self, reaction: Reaction) {
       :checkpoint(:ended(round, :committed)) => @commit(round)
       :checkpoint(:ended(round, :canceled(by))) => expect @cancels.has((by, round))  // Rule 12.
       :checkpoint(:ended(_, _)) => {}
-      :crashed(_) => @crashed.add(id)
+      :crashed(_) => {
+        @crashed.add(id)
+        @standing_cancels.retain(((node, _)) => node != id)
+      }
       :rolled_back(cause, state) => @roll_back(id, cause, Size(state.steps))
     }
   }
@@ -104,6 +116,11 @@ fn Trial.observe(edit self, reaction: Reaction) {
 fn Trial.judge_packet(self, packet: Packet) {
   if packet.body is :checkpoint(:refusal(_, :busy(round))) {
     expect @last_saved.get(packet.from) == round
+  }
+
+  // Rule 14.
+  if packet.body is :checkpoint(:request(round, _)) {
+    expect not @standing_cancels.has((packet.from, round))
   }
 }
 
@@ -192,11 +209,10 @@ fn Trial.reachable(self, start: NodeId, leads_to: fn(NodeId, NodeId) -> Bool) ->
 
 fn Trial.deliver(edit self, ticket: Ticket) {
   Packet { from, to, body } = copy @cluster.packets[ticket]
-  is_up = @cluster.nodes[to].is_running() or @cluster.nodes[to].is_paused()
   reaction = @cluster.deliver(ticket)
 
   // Rule 13.
-  if is_up and body is :rollback(:notice(notice)) {
+  if @is_up(to) and body is :rollback(:notice(notice)) {
     if @has_heard_undone(to, from) { @undoing_notices.add((to, from, notice.generation)) }
     reply = Packet { from: to, to: from, body: :rollback(:reply(notice.generation, false)) }
     expect @undoing_notices.has((to, from, notice.generation))
