@@ -94,8 +94,8 @@
   is down or in no such round, the line does nothing, isn't remembered and moves no retry. It never
   calls off a rollback.
 - A leader that cancels discards its round at once. A member sends its leader a packet at each `cancel`
-  line, and at each retry in place of its answer, until it hears the verdict or crashes. It still asks
-  the nodes that it depends on.
+  line, and at each retry in place of its answer, until it hears the verdict or crashes. A request
+  that it sent before its cancel still counts.
 - A member that has canceled stays paused until it hears the verdict. If the leader decided before the
   cancel arrived, that decision stands, even a commit. Either way, the leader answers the cancel with
   the verdict at once. The other members hear of it as they do of any discard.

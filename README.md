@@ -47,8 +47,8 @@ at least `AGE`, that doubles it only if the same round has refused the node befo
 
 A `cancel` doesn't wait its turn. A leader discards its round at once, and gets back to work. A member
 has to ask its leader and hear back, so **it stays paused while the leader is down,** and a round that
-commits before its cancel arrives stays committed. If the node is down or in no checkpoint round, the
-line does nothing.
+commits before its cancel arrives stays committed. Meanwhile it asks no more nodes to save. If the node
+is down or in no checkpoint round, the line does nothing.
 
 If the script has any `autosave` line, the totals gain a column, `paused ticks`: how long each node was
 up but couldn't run, for any checkpoint round or rollback. To see what hand-placed checkpoints cost,

@@ -351,6 +351,7 @@ fn Checkpoints.ask_dependencies(self, held: Tentative, edit out: Output) {
   proved require identical(@tentative, some(held)) and steps.vouches_for_all(self, out.messages)
   claim steps.vouches_for_all(self, out.messages) and out.has_committed == old out.has_committed
 
+  if @canceled == held.round { return }
   for sender, count in @unsaved_receipts(held.state).by_node {
     if sender != held.round.leader { out.messages.push((sender, :request(held.round, count))) }
   }
