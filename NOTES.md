@@ -27,6 +27,8 @@
 13. A neighbor that's up never holds up a rollback that doesn't affect it, even if it has restarted
     inside a round.
 14. From its cancel on, a member asks no node to save for that round, unless a crash makes it forget.
+15. A message whose sending has been undone draws its sender into no round, however much that has sent
+    since, and however late or often the request arrives.
 
 ## Other rules that a user would notice
 - Every node starts with an empty committed checkpoint.

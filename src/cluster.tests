@@ -133,10 +133,10 @@ fn Trial.hear(edit self, id: NodeId, from: NodeId, payload: Int) {
 }
 
 fn Trial.save(edit self, id: NodeId, round: Round) {
-  // Rule 2, which also holds for a round that will be discarded, or already has been.
-  saved = @saved_steps(id)
+  // Rules 2 and 15, which also hold for a round that will be discarded, or already has been.
+  unsaved = @histories[id].steps[@histories[id].committed..]
   expect id == round.leader or @rounds[round].any((member, steps) => {
-    heard_from(steps, id).any(payload => not saved.has(:sent(member, payload)))
+    heard_from(steps, id).any(payload => unsaved.has(:sent(member, payload)))
   })
 
   expect not @rounds[round].has(id)
@@ -299,6 +299,25 @@ test "the rules hold in whatever order things happen" (
 // A quick run may generate only a few inputs, so these are always tried.
 test "the rules hold for a fixed range of seeds" {
   run_trial(each(2..=6), each(0..=3), each(0..40))
+}
+
+// The network keeps a copy of each request, and delivers it again at any later time.
+test "the rules hold however late and often a request arrives" {
+  var trial = Trial(each(2..=4)), rng = random.new(each(0..60))
+  var requests = List<Packet>()
+  for _ in 0..600 {
+    trial.take_random_step(2, edit rng)
+    for _, packet in trial.cluster.packets {
+      if packet.body is :checkpoint(:request(_, _)) { requests.push_unique(packet) }
+    }
+
+    if rng.below(10) == 0 and rng.choice(requests) is some(late) {
+      trial.cluster.packets[trial.cluster.next_ticket] = late
+      trial.cluster.next_ticket += 1
+    }
+  }
+
+  trial.settle(edit rng)
 }
 
 test "one crash rolls back the nodes that depend on it, each once" (size: TrialSize, seed: Int) {
