@@ -6,8 +6,8 @@
 
 ## Rules that must always hold
 1. The committed checkpoints never show a message as received that was not yet sent.
-2. A node is made to save only if a member of the round has heard something from it that it hasn't
-   saved. Any other node is left alone.
+2. A node is made to save only if a member of the round has heard something from it that it has
+   neither saved nor undone. Any other node is left alone.
 3. A node that didn't crash loses work only if it has heard something whose sending was undone.
 4. A failed attempt leaves every earlier committed checkpoint usable: the members of a round all
    commit, or all discard.

@@ -84,7 +84,7 @@ pub fn Checkpoints.has_decided(self, number: Size) -> Bool {
   number <= @last_led() and not @is_polling(number)
 }
 
-// Whether a request would make this node a member. No other request changes it.
+// Whether a request that isn't outdated would make this node a member. No other request changes it.
 pub fn Checkpoints.would_join(
   self,
   asker: NodeId,
@@ -142,11 +142,13 @@ pub fn Checkpoints.begin(edit self, live: State, has_space: Bool) -> Output {
   out
 }
 
-// Handles a message from another node. `live` is what this node would save.
+// Handles a message from another node, which is outdated if that node hadn't heard of this one's
+// last rollback. `live` is what this node would save.
 pub fn Checkpoints.handle(
   edit self,
   from: NodeId,
   message: Message,
+  is_outdated: Bool,
   live: State,
   has_space: Bool,
 ) -> Output {
@@ -161,7 +163,7 @@ pub fn Checkpoints.handle(
   claim has_space or @tentative is none or identical(@tentative, old @tentative)
   claim steps.vouches_for_all(self, result.messages)
   claim if message is :request(round, received) {
-    if (old self).would_join(from, round, received, live, has_space) {
+    if not is_outdated and (old self).would_join(from, round, received, live, has_space) {
       @is_in(round)
     } else {
       identical(self, old self) and result.events.is_empty()
@@ -180,7 +182,7 @@ pub fn Checkpoints.handle(
 
   var out = Output {}
   match message {
-    :request(round, received) => return @answer(from, round, received, live, has_space)
+    :request(round, received) => return @answer(from, round, received, is_outdated, live, has_space)
     :offer(number, offer) => if @is_polling(number) {
       @record_offer(from, offer, edit out)
     } else if @has_decided(number) {
@@ -276,6 +278,7 @@ fn Checkpoints.answer(
   asker: NodeId,
   round: Round,
   received: Size,
+  is_outdated: Bool,
   live: State,
   has_space: Bool,
 ) -> Output {
@@ -292,7 +295,7 @@ fn Checkpoints.answer(
     // Of two rounds that meet, the one with the lower leader waits, and its asker will ask again.
     // The other fails, so that they can't wait for each other.
     if held.round.leader < round.leader { refuse(round, :busy(held.round), edit out) }
-  } else if received > live.sent.of(asker) {
+  } else if is_outdated or received > live.sent.of(asker) {
     refuse(round, :undone, edit out)
   } else if not has_space {
     refuse(round, :no_space, edit out)

@@ -38,7 +38,7 @@ fn Group.cancel(edit self, id: NodeId) { @post(id, @nodes[id].cancel()) }
 
 fn Group.deliver_one(edit self) {
   (from, to, message) = @queue.pop_front() else panic("a message is waiting")
-  @post(to, @nodes[to].handle(from, message, @states[to], @full != to))
+  @post(to, @nodes[to].handle(from, message, false, @states[to], @full != to))
 }
 
 fn Group.deliver_all(edit self) {

@@ -112,7 +112,7 @@ spec fn checkpoints_of(nodes: [Node]) -> [Checkpoints] { nodes.map(node => node.
 
 spec fn are_harmless(all: [Checkpoints], packets: Map<Ticket, Packet>) -> Bool {
   every _, packet in packets {
-    if packet.body is :checkpoint(message) {
+    if packet.body is :checkpoint(message, _) {
       consistency.is_harmless(all, packet.from, packet.to, message)
     }
   }
@@ -157,7 +157,7 @@ pub fn Cluster.deliver(edit self, ticket: Ticket) -> Reaction {
   // members' at once. A refusal, a cancel or a verdict changes none.
   claim consistency.has_same_checkpoints(checkpoints_of(old @nodes), checkpoints_of(@nodes))
     or ((old @packets).get(ticket) is some(answer)
-      and answer.body is :checkpoint(:offer(_, _) | :already_saved(_, _, _))
+      and answer.body is :checkpoint(:offer(_, _) | :already_saved(_, _, _), _)
       and consistency.commit_together(
         checkpoints_of(old @nodes),
         checkpoints_of(@nodes),
@@ -168,7 +168,12 @@ pub fn Cluster.deliver(edit self, ticket: Ticket) -> Reaction {
 
   packet = @packets.get(ticket) else panic("a ticket isn't used after it's dropped")
   spec before = checkpoints_of(@nodes)
-  spec heard: checkpoint.Message? = if packet.body is :checkpoint(message) { message } else { none }
+  spec heard: checkpoint.Message? = if packet.body is :checkpoint(message, _) {
+    message
+  } else {
+    none
+  }
+
   output = @nodes[packet.to].handle(packet.from, packet.body)
   proof step_keeps_rules(before, checkpoints_of(@nodes), @packets, packet.to, packet.from, heard)
   proof step_keeps_messages(old @nodes, @nodes, @packets, packet.to, packet.from, packet.body)

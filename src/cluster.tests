@@ -114,12 +114,12 @@ fn Trial.observe(edit self, reaction: Reaction) {
 }
 
 fn Trial.judge_packet(self, packet: Packet) {
-  if packet.body is :checkpoint(:refusal(_, :busy(round))) {
+  if packet.body is :checkpoint(:refusal(_, :busy(round)), _) {
     expect @last_saved.get(packet.from) == round
   }
 
   // Rule 14.
-  if packet.body is :checkpoint(:request(round, _)) {
+  if packet.body is :checkpoint(:request(round, _), _) {
     expect not @standing_cancels.has((packet.from, round))
   }
 }
@@ -308,7 +308,7 @@ test "the rules hold however late and often a request arrives" {
   for _ in 0..600 {
     trial.take_random_step(2, edit rng)
     for _, packet in trial.cluster.packets {
-      if packet.body is :checkpoint(:request(_, _)) { requests.push_unique(packet) }
+      if packet.body is :checkpoint(:request(_, _), _) { requests.push_unique(packet) }
     }
 
     if rng.below(10) == 0 and rng.choice(requests) is some(late) {

@@ -9,7 +9,12 @@ import ./steps
 
 part node_terms, proofs/node
 
-pub type Body = link(link.Message) | checkpoint(checkpoint.Message) | rollback(rollback.Message)
+// A rollback reuses message numbers, so a checkpoint packet says which of its receiver's
+// generations its sender was counting in (src/link.stet).
+pub type Body =
+  | link(link.Message)
+  | checkpoint(checkpoint.Message, generation: Size)
+  | rollback(rollback.Message)
 
 // All that can happen to a node, apart from a packet arriving. It must be running for the first
 // three, which are its own doing.
@@ -131,13 +136,19 @@ pub fn Node.apply(edit self, input: Input) -> Output {
 }
 
 // Whether a packet shows an unsaved dependency: its sender has received a message that this node
-// hasn't saved, or has undone one that this node has received.
+// has neither saved nor undone, or has undone one that this node has received.
 spec fn Node.is_concerned_by(self, from: NodeId, body: Body) -> Bool {
   match body {
-    :checkpoint(:request(_, received)) => received > @checkpoints.committed.sent.of(from)
+    :checkpoint(:request(_, received), generation) =>
+      received > @checkpoints.committed.sent.of(from) and generation >= @link_to(from).generation
     :rollback(:notice(notice)) => notice.sent < @live.received.of(from)
     else => false
   }
+}
+
+// Whether it has rolled back since that generation, and so undone all that it hadn't saved by then.
+fn Node.is_outdated(self, peer: NodeId, generation: Size) -> Bool {
+  @links.get(peer) is some(link) and generation < link.generation
 }
 
 // Until it knows which checkpoint to restore, a node uses its links only to send what they hold.
@@ -152,9 +163,9 @@ pub fn Node.is_unmoved_by(self, from: NodeId, body: Body) -> Bool {
     :link(message) if @ignores(from, message) => true
     :link(message) =>
       @links.get(from) is some(link) and link.is_unmoved_by(message, @live.received.of(from))
-    :checkpoint(:request(round, received)) =>
-      not @checkpoints.would_join(from, round, received, @live, @has_space)
-    :checkpoint(:already_saved(number, _, _) | :refusal(number, _)) =>
+    :checkpoint(:request(round, received), generation) => @is_outdated(from, generation)
+      or not @checkpoints.would_join(from, round, received, @live, @has_space)
+    :checkpoint(:already_saved(number, _, _) | :refusal(number, _), _) =>
       @checkpoints.has_decided(number)
     :rollback(:notice(notice)) => @held_notices.get(from) == notice
       or (@mode is :recovering(recovery) and recovery.was_caused_by(from, notice.generation))
@@ -168,7 +179,7 @@ pub fn Node.handle(edit self, from: NodeId, body: Body) -> Output {
   proved require @is_well_formed()
   claim @is_well_formed() and @vouches_for(result)
   claim (old self).responds(self, from, body)
-  claim if body is :checkpoint(message) {
+  claim if body is :checkpoint(message, _) {
     steps.is_response(old @checkpoints, @checkpoints, from, message)
   } else {
     identical(@checkpoints, old @checkpoints)
@@ -190,8 +201,10 @@ pub fn Node.handle(edit self, from: NodeId, body: Body) -> Output {
   was_running = @is_running()
   match body {
     :link(message) => if not @ignores(from, message) { @handle_link(from, message, edit out) }
-    :checkpoint(message) =>
-      @post_checkpoint(@checkpoints.handle(from, message, @live, @has_space), edit out)
+    :checkpoint(message, generation) => {
+      is_outdated = @is_outdated(from, generation)
+      @post_checkpoint(@checkpoints.handle(from, message, is_outdated, @live, @has_space), edit out)
+    }
     :rollback(:notice(notice)) => @handle_notice(from, notice, edit out)
     :rollback(:reply(generation, is_paused)) => @handle_reply(from, generation, is_paused, edit out)
     :rollback(:resume(generation)) => if edit @mode is :recovering(recovery) {
@@ -501,7 +514,10 @@ fn Node.post_checkpoint(edit self, output: checkpoint.Output, edit out: Output) 
   claim output.has_committed or identical(@contacts, old @contacts)
 
   if output.has_committed { @contacts.clear() }
-  out.messages.append(output.messages.map(((to, message)) => (to, Body.checkpoint(message))))
+  out.messages.append(output.messages.map(((to, message)) => {
+    (to, Body.checkpoint(message, @links.get(to)?.peer_generation else 0))
+  }))
+
   for event in output.events { out.events.push(:checkpoint(event)) }
 }
 

@@ -120,7 +120,7 @@ pub spec fn Node.is_well_formed(self) -> Bool {
 }
 
 spec fn Node.vouches(self, to: NodeId, body: Body) -> Bool {
-  if body is :checkpoint(message) {
+  if body is :checkpoint(message, _) {
     steps.vouches(@checkpoints, to, message)
   } else {
     @end(to).vouches_for(body)

@@ -14,11 +14,11 @@ proof fn step_keeps_rules(
 
   consistency.step_keeps_sound(before, after, id, from, message)
   prove every _, packet in packets {
-    if packet.body is :checkpoint(other) {
+    if packet.body is :checkpoint(other, _) {
       consistency.is_harmless(after, packet.from, packet.to, other)
     }
   } by {
-    if packet.body is :checkpoint(other) {
+    if packet.body is :checkpoint(other, _) {
       consistency.step_keeps_harmless(
         before, after, id, from, message, packet.from, packet.to, other,
       )
