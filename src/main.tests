@@ -1107,6 +1107,37 @@ test "a late request for an undone message leaves its sender alone" with scenari
   expect_report("--seed 18", input, expected)
 }
 
+test "a lone carriage return is a mistake, in a label or a comment" with scenarios {
+  (input, line) = each(
+    ("nodes a b\n0 a send b x\r5 b crash 1\n", 2),
+    ("nodes a b # two nodes\r0 a send b x\r5 b crash 1\r", 1),
+  )
+
+  with_tool(() => {
+    expect run_command("", input: input) == CommandResult {
+      exit_code: 1,
+      stderr: "checkpoints: line {line}: a carriage return needs a line feed after it\n",
+    }
+  })
+}
+
+test "a carriage return can come before a line feed, or last" with scenarios {
+  input = "nodes a b # two nodes\r\n\r\n0 a send b x\r\n5 b crash 1\r"
+  expected = """
+    tick 5: b crashes
+      rolled back:  b
+      left alone:   a
+      lost steps:   b 1
+      replayed:     a -> b: x
+
+    node  steps  checkpoints  rollbacks  lost steps
+    a         1            0          0           0
+    b         1            0          1           1
+    """
+
+  expect_report("--max-delay 1", input, expected)
+}
+
 test "each mistake has its exit code" with scenarios {
   with_tool(() => {
     expect run_command("", input: "nodes a\n1 b checkpoint") == CommandResult {
