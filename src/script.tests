@@ -50,6 +50,19 @@ test error_in {
   [0xff]                          => "line 1: this isn't UTF-8"
 }
 
+// Puts one or two in at each place in turn.
+test "a carriage return is refused, unless it ends a line and changes nothing" {
+  text = "# two\nnodes a b # nodes\n\n0 a send b pay bill\n5 b crash 1 # down\n9 a cancel"
+  at = each(0..=text.size)
+  added = each("\r", "\r\r")
+  input = "{text[..at]}{added}{text[at..]}"
+  if added.size == 1 and (at == text.size or text[at] == '\n') {
+    expect parse(input) == parse(text)
+  } else {
+    expect error_in(input).starts_with("line {1 + text[..at].count("\n")}: a carriage return")
+  }
+}
+
 test "of several mistakes on the `nodes` line, the leftmost is reported" {
   mistakes: List<(List<u8>, Problem)> = [
     (concat(["a"]), :repeated_node("a")),
