@@ -25,7 +25,8 @@ the report can't be written.
 A script is a file or standard input. It begins with `nodes NAME...`, and each other line is
 `TICK NODE COMMAND`. A word that starts with `#` begins a comment. A name can't be `none`, or have a
 comma or an unprintable character: a control character, a line or paragraph separator, or a mark that
-changes the direction of text.
+changes the direction of text. Only a line feed ends a line. A carriage return is a mistake, even in a
+comment, unless it comes just before a line feed or is the script's last character.
 
 | Command | The node |
 |-|-|

@@ -21,6 +21,7 @@ pub data Script { names: List<Text>, lines: List<Line> }
 
 pub type Problem =
   | not_utf8
+  | lone_carriage_return
   | no_nodes
   | repeated_node(Text)
   | named_none
@@ -36,6 +37,7 @@ pub data Error { line_number: Int, problem: Problem }
 pub fn Error.message(self) -> Text {
   reason: Text = match @problem {
     :not_utf8 => "this isn't UTF-8"
+    :lone_carriage_return => "a carriage return needs a line feed after it"
     :no_nodes => "a script begins with `nodes` and their names"
     :repeated_node(name) => "`{name}` is named twice"
     :named_none => "`none` can't be a name, since it means no nodes"
@@ -57,12 +59,14 @@ pub fn parse(input: [u8]) -> Script {
   for line in (input.strip_prefix(byte_order_mark) else input).split('\n') {
     line_number += 1
     {
-      words = words_of(line)
+      (content, after_return) = line.cut('\r')
+      words = words_of(content)
       is_nodes_line = ids.is_empty() and words is ["nodes", _, ..]
 
       // The leftmost mistake is reported, and these names are to the left of any bad byte.
       if is_nodes_line { ids = parse_names(words[1..]) }
-      if line.utf8() is none { fail Problem.not_utf8 }
+      if content.utf8() is none { fail Problem.not_utf8 }
+      if after_return is some(rest) and not rest.is_empty() { fail Problem.lone_carriage_return }
       if is_nodes_line or words.is_empty() { continue }
       if ids.is_empty() { fail Problem.no_nodes }
       lines.push(parse_line(words, ids))

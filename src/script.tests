@@ -70,6 +70,7 @@ test "of several mistakes on the `nodes` line, the leftmost is reported" {
     (concat(["b,\u{7}"]), :comma_in_name("b,\u{7}")),
     (concat(["c\u{7},"]), :unprintable_name("c\u{7},")),
     ([0xff], :not_utf8),
+    (concat(["\rd"]), :lone_carriage_return),
   ]
 
   (first, problem) = each(mistakes)
