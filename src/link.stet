@@ -25,6 +25,7 @@ pub type Link {
   // These are lost in a crash.
   pub readonly acknowledged: Size = 0,
   transmitted: Size = 0,
+  has_followed: Bool = false,  // Whether the peer has told it of a rollback.
   // Messages that came early, or while the node was paused.
   pub readonly inbox: Map<Size, Payload> = Map(),
   // For proofs only: every message that this end has sent or received, and hasn't undone.
@@ -122,9 +123,10 @@ pub fn Link.is_unmoved_by(self, message: Message, received: Size) -> Bool {
     or (message.content is :data(number, _) and (number < received or @inbox.has(number)))
 }
 
-// Whether this is an acknowledgment that an unfinished replay may be waiting for.
+// Whether this acknowledges a replay that began since the last crash, or shows that the peer still
+// lacks some of an earlier one.
 pub fn Link.is_replay_ack(self, message: Message) -> Bool {
-  message.content is :ack(_, _) and @acknowledged < @replay_end
+  message.content is :ack(received, _) and (@has_followed or received < @replay_end)
 }
 
 // Handles a packet from the peer, and returns the replies. The node has `received` of the peer's
@@ -181,6 +183,7 @@ pub fn Link.crash(edit self) {
   if @replay_end <= max(@acknowledged, @log_start + window) { @replay_end = 0 }
   @acknowledged = @log_start
   @transmitted = @log_start
+  @has_followed = false
   @inbox.clear()
 }
 
@@ -209,6 +212,7 @@ pub fn Link.follow_peer(edit self, generation: Size, received: Size) -> List<Mes
   @peer_generation = generation
   @inbox.clear()  // The peer sends again whichever of these it hasn't undone.
   @forget_before(received)
+  @has_followed = true
   @replay_end = @sent()
   @acknowledged = received
   @retry()

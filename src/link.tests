@@ -76,6 +76,8 @@ test "after a crash, acknowledgments matter only to a replay that retries can't 
   receiver.roll_back(0, 0)
   _ = sender.follow_peer(receiver.generation, 0)
   _ = sender.handle(receiver.ack(replayed, 0), 0, 0)
+  expect sender.is_replay_ack(receiver.ack(count, 0))
   sender.crash()
   expect sender.is_replay_ack(receiver.ack(1, 0)) == matters
+  expect not sender.is_replay_ack(receiver.ack(count, 0))
 }
