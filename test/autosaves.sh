@@ -1,5 +1,5 @@
 #!/bin/sh
-# Large ages and long faults cost no time. Each case takes under a second.
+# Large ages and long faults cost no time. Each case takes about a second at most.
 set -eu
 
 # Writes a script for a proxy and 200 drivers, whose lines come from the awk statements $1.
@@ -43,3 +43,13 @@ write_script '
   for (k = 0; k < 6400; k++) print "1 proxy send d" k % 200, "r"
   for (k = 1; k <= 14400; k++) print 250 * k, "proxy work 1"'
 expect_quick 14400 0
+
+# Their waits don't always double while they meet each other's rounds, but that soon stops.
+echo 'Every driver needs a proxy, which needs a driver that has a long crash'
+write_script '
+  print "0 d0 send proxy balance\n5 d0 crash 4000000000\n4000000000 proxy work 1"
+  for (i = 1; i < 200; i++) print "0 proxy send d" i, "page\n0 d" i, "autosave 10"'
+timeout 20 "$PROGRAM" script --max-delay 1 | awk '
+  /autosave/ { tries++; if ($2 + 0 > 1000000) late++ }
+  /^node / { has_ended = 1 }
+  END { print tries, "tries,", late, "late"; exit !(has_ended && tries < 200 * 400 && late <= 199 * 12) }'
