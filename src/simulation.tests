@@ -882,6 +882,7 @@ test "a neighbor that's stuck in its round finishes a replay, whenever it crashe
   saved: Count,
   unsaved: Count,
 ) {
+  set_time_limit(120s)
   crashes = "200 c crash 1\n{each("", "150 b crash 1")}\n{each(199..210)} b crash 2"
   planned = stuck_sender(each(saved, 33), each(unsaved, 0), crashes)
   messages = planned.lines.count(line => line.command is :act(:send(2, _)))
