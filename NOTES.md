@@ -3,6 +3,11 @@
 ## Open questions about the spec
 - If two rounds refuse the same autosave, has each of them "refused one of this node's autosaves"? For
   now only the one that it was discarded for has, which is the one whose member the report names.
+- Are a few hundred autosaves a node still "few"? Drivers whose rounds all get stuck at one proxy keep
+  meeting new rounds, so their waits seldom double at first. The total grows with the square of their
+  number, and hardly with the fault's length.
+- Should a restarted neighbor finish a replay that it began before its crash? For now it does, even one
+  of more than 32 messages.
 
 ## Rules that must always hold
 1. The committed checkpoints never show a message as received that was not yet sent.
@@ -57,8 +62,8 @@
   it doesn't affect answers even from inside a checkpoint round.
 - A neighbor that has restarted inside a round is affected only if what it saved for that round has a
   message that the rollback undoes. Otherwise it answers, and replays all that it had sent. If its round
-  is then discarded, its own rollback may undo some of those. Apart from replays, it gets no further
-  than the first 32 messages in each of its logs until it hears the verdict.
+  is then discarded, its own rollback may undo some of those. Apart from replays, it sends each
+  neighbor no more than the oldest 32 messages that it still keeps for it, until it hears the verdict.
 - When crashes overlap, a node may roll back more than once. Each rollback is listed under the crash
   that reached it.
 - A crash of a node that's already down only keeps it down until the later of the two ends. In
@@ -71,7 +76,7 @@
   can still commit.
 - A script's numbers go from 0 to 4,294,967,295. A node can't send to itself.
 - Of several mistakes on the `nodes` line, the leftmost is reported. A repeated name is a mistake
-  where it's repeated.
+  where it's repeated. On any other line, a bad byte or a lone carriage return is reported first.
 - An `autosave` line is a setting, and no step. It takes effect at its tick, even while the node is
   down or paused, replaces the earlier setting, and survives crashes and rollbacks. It stops no round
   that has begun, and moves no retry.

@@ -73,7 +73,8 @@ packets. A checkpoint counts as committed once its round's leader has decided so
   received from a node is the start of what that node's has sent to it: the same messages, in order.
 - A running node stops only if it crashes, leads a round, learns that a message it received was undone,
   or gets a request to save messages that its checkpoint lacks. That request may come from a round
-  that's already discarded or canceled.
+  that's already discarded or canceled, but it can't be marked as older than the node's last rollback
+  on that link. That every request for an undone message is marked so is only tested.
 - A node saves only for such a request or for a round that it leads, and only if its disk has space.
   What it saves is its whole state at that moment.
 - A node loses steps only if it has crashed, or has received a message whose sending has been undone.
@@ -84,6 +85,11 @@ packets. A checkpoint counts as committed once its round's leader has decided so
 - A leader that has space, and has received nothing since its checkpoint, commits at once and alone.
 - A member sends a cancel only if it was told to while it was up. That cancel can discard only the
   round that the member was in then, and never a later one.
+- No node sends a request for a round that it remembers canceling. That it remembers until it crashes
+  is only tested.
+- When a node acts on the notice of a rollback, it answers at once, unless it has received a message
+  that the rollback undoes, or has already rolled back for that notice. That holds even if it has
+  restarted inside a round. That it acts on every notice that reaches it while it's up is only tested.
 - A message that's in a node's committed checkpoint is in all its later ones. Any other message that
   was sent to it, and not undone, is still in its sender's log to be replayed.
 - A rollback restores the committed checkpoint. A node that has saved for a round doesn't roll back
@@ -103,8 +109,9 @@ Keeping track of those four, and beginning the round at that tick, are only test
 src/cluster.tests drives the nodes in random hostile orders, and judges them by their full histories:
 - Every message arrives in the end, however many crashes there were.
 - Every round ends and every node resumes, and a round with nothing in its way commits.
-- A node saves only for a round with a member that depends on it, and a committed round has just the
-  nodes that its leader depends on. A lone crash rolls back all the nodes that depend on it, each once.
+- A node saves only for a round with a member that has heard a message that the node has neither saved
+  nor undone, however late or often a request arrives. A committed round has just the nodes that its
+  leader depends on. A lone crash rolls back all the nodes that depend on it, each once.
 - A round is said to be canceled only by a node that canceled while it was in that round.
 - The recorded participants, lost steps, replayed messages and totals are those of the histories.
 
@@ -114,14 +121,17 @@ round ends before the next begins. Where they overlap, it checks that the totals
 Reading the script, the simulated clock and network, and the order of a node's waiting lines are only
 tested too. So are these:
 - A name is accepted just if it can be read back from the report.
+- A neighbor that has restarted inside a round replays its messages at the same ticks as one that hadn't
+  crashed. If it crashes again, it still finishes the replay.
 - Skipping retries changes no report, timer or packet, on a network with nothing left to chance.
 - After a wait of any length, and at any delay, a node retries at the same ticks, and its first retry
   that can get through ends the wait.
 - A run with autosaves prints what it would if someone looked at every node in every tick, placed
   `checkpoint` lines by the rules, and counted the paused ticks. It ends, and loses no message, however
   long its faults last.
-- However many short rounds refuse a node's autosaves, it tries again within twice its `AGE`, or after
-  the first wait if that's longer. Rounds that are stuck for billions of ticks give it about 30 tries.
+- If only short rounds refuse a node's autosaves, however many, it tries again within twice its `AGE`,
+  or after the first wait if that's longer. A round that's stuck for billions of ticks gives it about
+  30 tries.
 - A leader's `cancel` line ends its round at that tick. If no packet is lost, a member's round is over
   within `--max-delay` ticks, and a lost cancel is sent again unless the member has crashed. A line
   that finds its node down or in no round changes no report, except by being the last line.
@@ -136,8 +146,10 @@ retries are skipped, even if the script carries on. So 14,400 sends from 20 driv
 down or paused for 3,600,000 ticks, take under a tenth of a second.
 
 An autosave costs no more than a `checkpoint` line, and waiting for one costs nothing, however large
-the age or the holding off. The longest fault gives a node about 30 tries. A million messages among ten
-nodes that all have `autosave 0` take about five times as long as with it off, and print 250 MB.
+the age or the holding off. The longest fault gives a node about 30 tries, and one more for each
+other round that it meets: 200 drivers whose rounds all get stuck at one proxy make about 370 each, in
+a second. A million messages among ten nodes that all have `autosave 0` take about five times as long
+as with it off, and print 250 MB.
 
 A member that cancels 14,400 times while its leader is down takes under a tenth of a second.
 
