@@ -170,7 +170,7 @@ pub fn Checkpoints.handle(
     }
   }
 
-  // Rule 12: a cancel ends the round that it names, if that's still open, and no other.
+  // Rule 10: a cancel ends the round that it names, if that's still open, and no other.
   claim if message is :cancel(number) {
     round = Round { leader: @id, number }
     if (old self).is_in(round) {
@@ -208,7 +208,7 @@ pub fn Checkpoints.cancel(edit self) -> Output {
   claim steps.is_own_step(old self, self) and steps.vouches_for_all(self, result.messages)
   claim steps.commits_nothing(old self, self) and not result.has_committed
 
-  // Rule 12: a leader discards its round, and a member asks for just the round that it's in.
+  // Rule 10: a leader discards its round, and a member asks for just the round that it's in.
   claim match old @tentative {
     none => identical(self, old self) and result.messages.is_empty() and result.events.is_empty()
     some(own) if own.round.leader == @id => steps.gives_up(old self, self)

@@ -95,7 +95,7 @@ fn Trial.observe(edit self, reaction: Reaction) {
       :checkpoint(:began(round)) => @rounds[round] = Map()
       :checkpoint(:saved(round)) => @save(id, round)
       :checkpoint(:ended(round, :committed)) => @commit(round)
-      :checkpoint(:ended(round, :canceled(by))) => expect @cancels.has((by, round))  // Rule 12.
+      :checkpoint(:ended(round, :canceled(by))) => expect @cancels.has((by, round))  // Rule 10.
       :checkpoint(:ended(_, _)) => {}
       :crashed(_) => {
         @crashed.add(id)
@@ -118,7 +118,7 @@ fn Trial.judge_packet(self, packet: Packet) {
     expect @last_saved.get(packet.from) == round
   }
 
-  // Rule 14.
+  // Rule 10.
   if packet.body is :checkpoint(:request(round, _), _) {
     expect not @standing_cancels.has((packet.from, round))
   }
@@ -133,7 +133,7 @@ fn Trial.hear(edit self, id: NodeId, from: NodeId, payload: Int) {
 }
 
 fn Trial.save(edit self, id: NodeId, round: Round) {
-  // Rules 2 and 15, which also hold for a round that will be discarded, or already has been.
+  // Rule 2, which also holds for a round that will be discarded, or already has been.
   unsaved = @histories[id].steps[@histories[id].committed..]
   expect id == round.leader or @rounds[round].any((member, steps) => {
     heard_from(steps, id).any(payload => unsaved.has(:sent(member, payload)))
@@ -211,7 +211,7 @@ fn Trial.deliver(edit self, ticket: Ticket) {
   Packet { from, to, body } = copy @cluster.packets[ticket]
   reaction = @cluster.deliver(ticket)
 
-  // Rule 13.
+  // Rule 11.
   if @is_up(to) and body is :rollback(:notice(notice)) {
     if @has_heard_undone(to, from) { @undoing_notices.add((to, from, notice.generation)) }
     reply = Packet { from: to, to: from, body: :rollback(:reply(notice.generation, false)) }

@@ -103,7 +103,7 @@ pub fn Node.apply(edit self, input: Input) -> Output {
     @live.steps >= old @live.steps
   }
 
-  // Rule 12: its cancel packets name only this round, which it was in when it was told to cancel.
+  // Rule 10: its cancel packets name only this round, which it was in when it was told to cancel.
   claim if @checkpoints.canceled is some(round) and (old @checkpoints).canceled != round {
     input is :cancel_checkpoint and old @mode is not :down and (old @checkpoints).is_in(round)
   }
@@ -461,7 +461,7 @@ fn Node.handle_notice(edit self, from: NodeId, notice: Notice, edit out: Output)
       and identical(@live, @checkpoints.committed)
       and @mode is :recovering(_))
 
-  // Rule 13: it answers at once, unless the notice undoes or undid a message that it has heard.
+  // Rule 11: it answers at once, unless the notice undoes or undid a message that it has heard.
   claim (old self).end(from).is_undone_by(notice)
     or (@mode is :recovering(recovery) and recovery.was_caused_by(from, notice.generation))
     or (@link_to(from).peer_generation >= notice.generation

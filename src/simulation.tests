@@ -802,7 +802,7 @@ fn try_cancels(seed: Int) {
     if network.loss == 0 { expect ending.tick <= tick + network.max_delay }
   }
 
-  // Rule 12.
+  // Rule 10.
   for round, attempt in record.attempts {
     some(Ending { tick: ended, outcome: :canceled(by) }) = attempt.ending else continue
     expect cancels.any(((tick, id, own)) => id == by and own == round and tick <= ended)

@@ -29,7 +29,7 @@ pub spec fn is_true_offer(c: Checkpoints, offer: Offer) -> Bool {
 // Whether a message tells the truth about the node that sends it.
 pub spec fn vouches(c: Checkpoints, to: NodeId, message: Message) -> Bool {
   match message {
-    // Rule 14: from its cancel on, a member asks no node to save for that round.
+    // Rule 10: from its cancel on, a member asks no node to save for that round.
     :request(round, received) =>
       c.is_in(round) and c.canceled != round and received == latest(c).received.of(to)
     :offer(number, offer) => c.is_in(Round { leader: to, number }) and is_true_offer(c, offer)
