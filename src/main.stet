@@ -4,9 +4,10 @@
 import cli
 import io
 import system
+import ./network { Delay, Network, Percent }
 import ./report
 import ./script
-import ./simulation { Delay, Network, Percent }
+import ./simulation
 
 // Simulates a test run whose nodes checkpoint and roll back together. SCRIPT, or standard input,
 // has a line `nodes NAME...`, and then lines `TICK NODE COMMAND`. A command is `work UNITS`,

@@ -1,7 +1,8 @@
 // Judges the printed report of generated scripts, from the script's text to the report's.
 import random
+import ./network { Network }
 import ./script
-import ./simulation { Network }
+import ./simulation
 
 const names: List<Text> = ["a", "b", "c", "d", "e"]
 

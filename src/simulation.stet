@@ -9,28 +9,13 @@ import ./autosave { Autosave }
 import ./checkpoint { Round }
 import ./cluster { Cluster, Reaction, Ticket }
 import ./instant { Instant }
+import ./network { Network }
 import ./node { Event, Input }
 import ./record { Message, Record }
 import ./script { Action, Line, Script }
 import ./skipped { SkippedArrivals }
 import ./stall
 import ./state { NodeId }
-
-pub type Delay = u32 where it >= 1
-
-// A network that lost everything would never let a run end.
-pub type Percent = Int where 0 <= it <= 99
-
-pub data Network {
-  seed: Int,
-  max_delay: Delay,
-  loss: Percent,
-  repeats: Percent,
-  min_delay: Delay = 1,  // Tests raise it, for long delays that leave nothing to chance.
-} where min_delay <= max_delay
-
-// Long enough for a round trip.
-fn Network.retry_period(self) -> Int { 2 * Int(@max_delay) + 1 }
 
 type Happening =
   | arrival(ticket: Ticket, will_repeat: Bool)
@@ -311,12 +296,12 @@ fn Simulation.begin_nap(edit self, retry: Reaction) {
 
 // Decides the fate of a packet that changes nothing. It's delivered early, just to see its answers.
 fn Simulation.plan_flight(edit self, ticket: Ticket, sent: Instant, edit flights: List<Flight>) {
-  if @rng.below(100) < @network.loss {
+  if @network.draw_loss(edit @rng) {
     @cluster.drop_packet(ticket)
     return
   }
 
-  arrival = sent.arrival(@draw_delay())
+  arrival = sent.arrival(@network.draw_delay(edit @rng))
   reaction = @cluster.deliver(ticket)
   flights.push(Flight { ticket, to: reaction.node, sent, arrival })
   for answer in reaction.tickets { @plan_flight(answer, arrival, edit flights) }
@@ -336,7 +321,7 @@ fn Simulation.wake(edit self, id: NodeId) {
     @timers[flight.to].skipped.remove(flight.arrival.tick, @now.tick)
     arrival = flight.arrival.plus(skipped_ticks)
     if @now.is_before(arrival) and not @now.is_before(flight.sent.plus(skipped_ticks)) {
-      @schedule(arrival, :arrival(flight.ticket, @rng.below(100) < @network.repeats))
+      @schedule(arrival, :arrival(flight.ticket, @network.draw_repeat(edit @rng)))
     } else {
       @cluster.drop_packet(flight.ticket)
     }
@@ -396,19 +381,15 @@ fn Simulation.absorb(edit self, reaction: Reaction) {
   }
 
   for ticket in reaction.tickets {
-    if @rng.below(100) < @network.loss {
+    if @network.draw_loss(edit @rng) {
       @cluster.drop_packet(ticket)
     } else {
-      @schedule_arrival(ticket, @rng.below(100) < @network.repeats)
+      @schedule_arrival(ticket, @network.draw_repeat(edit @rng))
     }
   }
 }
 
 fn Simulation.schedule_arrival(edit self, ticket: Ticket, will_repeat: Bool) {
-  delay = @draw_delay()
+  delay = @network.draw_delay(edit @rng)
   @schedule(@now.arrival(delay), :arrival(ticket, will_repeat))
-}
-
-fn Simulation.draw_delay(edit self) -> Int {
-  @network.min_delay + @rng.below(@network.max_delay - @network.min_delay + 1)
 }

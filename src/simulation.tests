@@ -1,5 +1,6 @@
 import ./checkpoint { Outcome, Round }
 import ./cluster { Packet }
+import ./network { Delay, Percent }
 import ./node { Node }
 import ./record { Ending }
 import ./report
