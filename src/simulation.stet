@@ -16,6 +16,7 @@ import ./script { Action, Line, Script }
 import ./skipped { SkippedArrivals }
 import ./stall
 import ./state { NodeId }
+import ./timeline { Timeline }
 
 type Happening =
   | arrival(ticket: Ticket, will_repeat: Bool)
@@ -23,13 +24,6 @@ type Happening =
   | crash_over(NodeId)
   | disk_full_over(NodeId)
   | autosave_alarm(NodeId)
-
-data Scheduled { at: Instant, order: Int, happening: Happening }
-
-fn is_sooner(a: Scheduled, b: Scheduled) -> Bool {
-  if a.at.tick != b.at.tick { return a.at.tick < b.at.tick }
-  if a.at == b.at { a.order < b.order } else { a.at.is_before(b.at) }
-}
 
 // One packet's way through the network.
 data Flight { ticket: Ticket, to: NodeId, sent: Instant, arrival: Instant }
@@ -67,9 +61,7 @@ type Simulation {
   agendas: List<Agenda>,
   timers: List<Timer>,
   record: Record,
-  now: Instant = Instant { tick: 0, stage: :line },
-  queue: Heap<Scheduled> = Heap(),
-  scheduled_count: Int = 0,
+  timeline: Timeline<Happening> = Timeline(),
 }
 
 fn Simulation.new(
@@ -102,19 +94,15 @@ pub fn run(script: Script, network: Network, may_nap: Bool = true) -> Record {
   simulation.record
 }
 
+fn Simulation.now(self) -> Instant { @timeline.now }
+
 // Stops where this tick's lines come.
 fn Simulation.run_until(edit self, tick: Int) {
-  end = Instant { tick, stage: :line }
-  while @queue.peek() is some(next) and next.at.is_before(end) { @advance() }
-}
-
-fn Simulation.schedule(edit self, at: Instant, happening: Happening) {
-  @queue.push(Scheduled { at, order: @scheduled_count, happening }, is_sooner)
-  @scheduled_count += 1
+  while @timeline.has_any_before_lines(tick) { @advance() }
 }
 
 fn Simulation.follow(edit self, line: Line) {
-  @now = Instant { tick: line.tick, stage: :line }
+  @timeline.move_to_lines(line.tick)
   id = line.node
   match line.command {
     :act(action) => @agendas[id].actions.push(action)
@@ -132,12 +120,14 @@ fn Simulation.follow(edit self, line: Line) {
     :crash(ticks) => {
       @agendas[id].crashes_in_force += 1
       @apply(id, :crash)
-      @schedule(Instant { tick: @now.tick + ticks, stage: :crash_over }, :crash_over(id))
+      end = Instant { tick: Int(line.tick) + ticks, stage: :crash_over }
+      @timeline.schedule(end, :crash_over(id))
     }
     :disk_full(ticks) => {
       @agendas[id].disk_fulls_in_force += 1
       @apply(id, :disk(false))
-      @schedule(Instant { tick: @now.tick + ticks, stage: :disk_full_over }, :disk_full_over(id))
+      end = Instant { tick: Int(line.tick) + ticks, stage: :disk_full_over }
+      @timeline.schedule(end, :disk_full_over(id))
     }
   }
 
@@ -146,11 +136,7 @@ fn Simulation.follow(edit self, line: Line) {
 
 // Moves the clock to the next thing that's scheduled, and makes it happen.
 fn Simulation.advance(edit self) {
-  next = @queue.pop(is_sooner) else panic("something is scheduled")
-
-  // A fault of no length ends after its line, and the clock doesn't go back for it.
-  if @now.is_before(next.at) { @now = next.at }
-  match next.happening {
+  match @timeline.advance() {
     :arrival(ticket, will_repeat) => {
       @wake_for_packet(ticket)
       reaction = @cluster.deliver(ticket)
@@ -168,7 +154,7 @@ fn Simulation.advance(edit self) {
       @agendas[id].disk_fulls_in_force -= 1
       if @agendas[id].disk_fulls_in_force == 0 { @apply(id, :disk(true)) }
     }
-    :autosave_alarm(id) => if @next_autosave(id) == @now.tick { @begin_autosave(id) }
+    :autosave_alarm(id) => if @next_autosave(id) == @now().tick { @begin_autosave(id) }
   }
 }
 
@@ -188,12 +174,12 @@ fn Simulation.attend_to(edit self, id: NodeId) {
   }
 
   @catch_up_timer(id)
-  @start_timer(id, @now.tick)
+  @start_timer(id, @now().tick)
   @set_autosave_alarm(id)
 }
 
 fn Simulation.next_autosave(self, id: NodeId) -> Int? {
-  tick = try @agendas[id].autosave.next_from(@now.tick)
+  tick = try @agendas[id].autosave.next_from(@now().tick)
   if @cluster.nodes[id].is_running() { tick } else { none }
 }
 
@@ -202,7 +188,7 @@ fn Simulation.set_autosave_alarm(edit self, id: NodeId) {
   tick = @next_autosave(id) else return
   if @agendas[id].autosave_alarm == tick { return }
   @agendas[id].autosave_alarm = tick
-  @schedule(Instant { tick, stage: :autosave, node: id }, :autosave_alarm(id))
+  @timeline.schedule(Instant { tick, stage: :autosave, node: id }, :autosave_alarm(id))
 }
 
 fn Simulation.begin_autosave(edit self, id: NodeId) {
@@ -233,14 +219,14 @@ fn Simulation.cancel(edit self, id: NodeId) {
 
 fn Simulation.update_autosaves(edit self, id: NodeId, event: Event) {
   match event {
-    :received(_, _) => @agendas[id].autosave.note_step(@now.tick)
+    :received(_, _) => @agendas[id].autosave.note_step(@now().tick)
     :rolled_back(_, _) => @agendas[id].autosave.note_rollback()
     :checkpoint(:ended(round, :committed)) => for member in @record.attempts[round].members {
       @agendas[member].autosave.note_commit()
     }
     :checkpoint(:ended(_, :refused(_, :busy(other)))) =>
-      @agendas[id].autosave.note_discard(@now.tick, other)
-    :checkpoint(:ended(_, _)) => @agendas[id].autosave.note_discard(@now.tick)
+      @agendas[id].autosave.note_discard(@now().tick, other)
+    :checkpoint(:ended(_, _)) => @agendas[id].autosave.note_discard(@now().tick)
     :checkpoint(:began(_) | :saved(_)) | :crashed(_) => {}
   }
 }
@@ -251,19 +237,19 @@ fn Simulation.start_timer(edit self, id: NodeId, tick: Int) {
   @timers[id].is_set = true
   period = @network.retry_period()
   due = Instant { tick: tick + period, stage: :retry_timer, node: id }
-  @schedule(due.next_after(@now, period), :retry_timer(id))
+  @timeline.schedule(due.next_after(@now(), period), :retry_timer(id))
 }
 
 // If a skipped packet would have started the timer, it would have done so again in each period
 // since.
 fn Simulation.catch_up_timer(edit self, id: NodeId) {
-  if @timers[id].skipped.first is some(tick) and tick <= @now.tick { @start_timer(id, tick) }
+  if @timers[id].skipped.first is some(tick) and tick <= @now().tick { @start_timer(id, tick) }
 }
 
 fn Simulation.retry(edit self, id: NodeId) {
   if not @cluster.nodes[id].is_waiting() {
     @timers[id].is_set = false
-    @timers[id].skipped.watch_from(@now.tick)
+    @timers[id].skipped.watch_from(@now().tick)
     return
   }
 
@@ -278,12 +264,12 @@ fn Simulation.retry(edit self, id: NodeId) {
 
   if not reaction.events.is_empty() { @wake_nappers(id) }  // It has given up its round.
   @absorb(reaction)
-  @schedule(@now.plus(@network.retry_period()), :retry_timer(id))
+  @timeline.schedule(@now().plus(@network.retry_period()), :retry_timer(id))
   @attend_to(id)
 }
 
 fn Simulation.begin_nap(edit self, retry: Reaction) {
-  var nap = Nap { began: @now }
+  var nap = Nap { began: @now() }
   for ticket in retry.tickets {
     nap.peers.add(@cluster.packets[ticket].to)
     @plan_flight(ticket, nap.began, edit nap.flights)
@@ -311,17 +297,17 @@ fn Simulation.plan_flight(edit self, ticket: Ticket, sent: Instant, edit flights
 fn Simulation.wake(edit self, id: NodeId) {
   nap = @timers[id].nap.take() else return
   period = @network.retry_period()
-  next_retry = nap.began.next_after(@now, period)
-  @schedule(next_retry, :retry_timer(id))
+  next_retry = nap.began.next_after(@now(), period)
+  @timeline.schedule(next_retry, :retry_timer(id))
   for peer in nap.peers { @timers[peer].nappers.swap_remove(id) }
 
   skipped_ticks = next_retry.tick - period - nap.began.tick
   for flight in nap.flights {
     @catch_up_timer(flight.to)
-    @timers[flight.to].skipped.remove(flight.arrival.tick, @now.tick)
+    @timers[flight.to].skipped.remove(flight.arrival.tick, @now().tick)
     arrival = flight.arrival.plus(skipped_ticks)
-    if @now.is_before(arrival) and not @now.is_before(flight.sent.plus(skipped_ticks)) {
-      @schedule(arrival, :arrival(flight.ticket, @network.draw_repeat(edit @rng)))
+    if @now().is_before(arrival) and not @now().is_before(flight.sent.plus(skipped_ticks)) {
+      @timeline.schedule(arrival, :arrival(flight.ticket, @network.draw_repeat(edit @rng)))
     } else {
       @cluster.drop_packet(flight.ticket)
     }
@@ -343,7 +329,7 @@ fn Simulation.wake_for_packet(edit self, ticket: Ticket) {
 }
 
 fn Simulation.perform(edit self, id: NodeId, action: Action) {
-  if action is not :work(0) { @agendas[id].autosave.note_step(@now.tick) }
+  if action is not :work(0) { @agendas[id].autosave.note_step(@now().tick) }
   match action {
     :work(units) => {
       @record.note_work(id, units)
@@ -373,9 +359,9 @@ fn Simulation.apply(edit self, id: NodeId, input: Input) {
 
 // Records what a node did, and decides the fate of the packets that it sent.
 fn Simulation.absorb(edit self, reaction: Reaction) {
-  @record.note_paused(@now.tick, reaction.node, @cluster.nodes[reaction.node].is_paused())
+  @record.note_paused(@now().tick, reaction.node, @cluster.nodes[reaction.node].is_paused())
   for event in reaction.events {
-    @record.note(@now.tick, reaction.node, event)
+    @record.note(@now().tick, reaction.node, event)
     @update_autosaves(reaction.node, event)
     if event is :received(_, _) { @timers[reaction.node].is_busy = true }
   }
@@ -391,5 +377,5 @@ fn Simulation.absorb(edit self, reaction: Reaction) {
 
 fn Simulation.schedule_arrival(edit self, ticket: Ticket, will_repeat: Bool) {
   delay = @network.draw_delay(edit @rng)
-  @schedule(@now.arrival(delay), :arrival(ticket, will_repeat))
+  @timeline.schedule(@now().arrival(delay), :arrival(ticket, will_repeat))
 }

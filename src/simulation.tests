@@ -252,7 +252,7 @@ test "skipping a stall changes nothing that's reported" (orders: Orders) {
 fn outlook(take simulation: Simulation) -> List<(Instant, Packet?)> {
   for id in 0..simulation.timers.size { simulation.wake(id) }
   var due = List<(Instant, Packet?)>()
-  while simulation.queue.pop(is_sooner) is some(next) {
+  while simulation.timeline.queue.peek() is some(next) {
     packet: Packet? = if next.happening is :arrival(ticket, _) {
       simulation.cluster.packets[ticket]
     } else {
@@ -260,6 +260,7 @@ fn outlook(take simulation: Simulation) -> List<(Instant, Packet?)> {
     }
 
     due.push((next.at, packet))
+    _ = simulation.timeline.advance()
   }
 
   due
@@ -336,11 +337,11 @@ test "nodes that wait out a crash cost nothing while the script carries on" (
   var tick = (lines.last()?.tick else 0) + 5_000_000
   simulation.run_until(tick)
   for _ in 0..5 {
-    before = simulation.scheduled_count
+    before = simulation.timeline.scheduled_count
     simulation.follow(Line { tick, node: 4, command: :act(:work(1)) })
     tick += 250
     simulation.run_until(tick)
-    expect simulation.scheduled_count == before + 1  // That's the bystander's own timer.
+    expect simulation.timeline.scheduled_count == before + 1  // That's the bystander's own timer.
   }
 }
 
@@ -486,11 +487,11 @@ test "the network delays, loses and repeats packets as it's told to" {
   var simulation = Simulation(drivers + 1, Network { seed: 1, max_delay: 7, loss: 30, repeats: 60 })
   for id in 1..=drivers { simulation.perform(id, :send(0, "hi")) }
   survivors = simulation.cluster.packets.size
-  expect Set.of(simulation.queue.unordered().map(next => next.at.tick))
+  expect Set.of(simulation.timeline.queue.unordered().map(next => next.at.tick))
     == Set.of([1, 2, 3, 4, 5, 6, 7])
 
   var arrivals = Map<Ticket, Int>()
-  while simulation.queue.peek() is some(next) {
+  while simulation.timeline.queue.peek() is some(next) {
     if next.happening is :arrival(ticket, _) and ticket < drivers { arrivals.increment(ticket) }
     simulation.advance()
   }
@@ -592,7 +593,7 @@ fn run_by_hand(planned: Script, network: Network) -> Record {
   var simulation = Simulation(4, network, may_nap: false), minders = List.filled(4, Minder {})
   last_tick = planned.lines.map(line => line.tick).max() else 0
   var tick: u32 = 0
-  while tick <= last_tick or simulation.queue.peek() is not none {
+  while tick <= last_tick or simulation.timeline.queue.peek() is not none {
     simulation.run_until(tick)
     for line in planned.lines.filter(line => line.tick == tick) {
       if line.command is :autosave(age) {
