@@ -61,7 +61,7 @@ The rounds follow Koo and Toueg's, and are made to survive lost packets and furt
   (src/checkpoint.stet), the rollback round (src/rollback.stet) and the logged, ordered links that
   messages are replayed from (src/link.stet).
 - src/cluster.stet holds the nodes and their packets, and src/simulation.stet gives them a clock and
-  a network. src/stall.stet tells when a node's retries can be skipped. A node's disk is simulated
+  a network. src/naps.stet tells when a node's retries can be skipped. A node's disk is simulated
   too: it's the fields that a crash doesn't clear.
 - src/autosave.stet tells when a node's next autosave begins. The node is then given the same input as
   for a `checkpoint` line, so all that's proved of rounds holds for autosaves too.

@@ -1,6 +1,6 @@
 import random
 import ./cluster { Cluster, Ticket }
-import ./stall
+import ./simulation
 
 test "work is counted exactly, however many steps came before" (earlier: Size, units: u32) {
   start = each(earlier, Size.largest())
@@ -57,6 +57,6 @@ test "a retry that's said to be in vain changes no node" (seed: Int) {
     take_random_step(edit cluster, edit rng)
     var trial = copy cluster
     retry = trial.apply(rng.below(4), :retry_timer)
-    if stall.is_in_vain(edit trial, retry) { expect_no_effect(edit trial, retry.tickets) }
+    if simulation.is_in_vain(edit trial, retry) { expect_no_effect(edit trial, retry.tickets) }
   }
 }

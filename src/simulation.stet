@@ -1,9 +1,5 @@
 // Plays a script on a cluster, with a simulated clock and network. It goes on until every line has
 // been done, and no node is waiting for anything. The same seed always gives the same run.
-//
-// A node may be down for billions of ticks. So a node whose retries are in vain takes a nap:
-// they're skipped until something happens that could make them count. The run then goes on as if it
-// had made them all, and the network had treated each one like the first.
 import random
 import ./autosave { Autosave }
 import ./checkpoint { Round }
@@ -13,10 +9,10 @@ import ./network { Network }
 import ./node { Event, Input }
 import ./record { Message, Record }
 import ./script { Action, Line, Script }
-import ./skipped { SkippedArrivals }
-import ./stall
 import ./state { NodeId }
 import ./timeline { Timeline }
+
+part naps
 
 type Happening =
   | arrival(ticket: Ticket, will_repeat: Bool)
@@ -24,13 +20,6 @@ type Happening =
   | crash_over(NodeId)
   | disk_full_over(NodeId)
   | autosave_alarm(NodeId)
-
-// One packet's way through the network.
-data Flight { ticket: Ticket, to: NodeId, sent: Instant, arrival: Instant }
-
-// The first retry of a nap: when it was, whom it went to, and the packets and answers that weren't
-// lost.
-data Nap { began: Instant, peers: Set<NodeId> = Set(), flights: List<Flight> = [] }
 
 // What the script has asked of one node so far.
 data Agenda {
@@ -44,22 +33,14 @@ data Agenda {
   autosave_alarm: Int? = none,  // The tick of the last one that was set.
 }
 
-// One node's retry timer, and the naps that bear on it.
-data Timer {
-  is_set: Bool = false,   // It stays set during a nap, though it isn't in the queue.
-  is_busy: Bool = false,  // Whether a new message has come or gone since its last retry.
-  nap: Nap? = none,
-  nappers: Set<NodeId> = Set(),  // The nodes whose skipped retries go to this one.
-  skipped: SkippedArrivals,
-}
-
 type Simulation {
   network: Network,
   may_nap: Bool,
   rng: random.Rng,
   cluster: Cluster,
   agendas: List<Agenda>,
-  timers: List<Timer>,
+  is_timer_set: List<Bool>,  // A retry timer stays set during a nap, though it isn't scheduled.
+  naps: List<Naps>,
   record: Record,
   timeline: Timeline<Happening> = Timeline(),
 }
@@ -76,7 +57,8 @@ fn Simulation.new(
     rng: random.new(network.seed),
     cluster: Cluster(size),
     agendas: List.filled(size, Agenda { autosave: Autosave(network.retry_period(), last_tick) }),
-    timers: List.filled(size, Timer { skipped: SkippedArrivals(network.retry_period()) }),
+    is_timer_set: List.filled(size, false),
+    naps: List.filled(size, Naps { arrivals: NapArrivals(network.retry_period()) }),
     record: Record(size),
   }
 }
@@ -233,99 +215,26 @@ fn Simulation.update_autosaves(edit self, id: NodeId, event: Event) {
 
 // Unless the timer is set already, it runs out at whole periods after this tick.
 fn Simulation.start_timer(edit self, id: NodeId, tick: Int) {
-  if @timers[id].is_set { return }
-  @timers[id].is_set = true
+  if @is_timer_set[id] { return }
+  @is_timer_set[id] = true
   period = @network.retry_period()
   due = Instant { tick: tick + period, stage: :retry_timer, node: id }
   @timeline.schedule(due.next_after(@now(), period), :retry_timer(id))
 }
 
-// If a skipped packet would have started the timer, it would have done so again in each period
-// since.
-fn Simulation.catch_up_timer(edit self, id: NodeId) {
-  if @timers[id].skipped.first is some(tick) and tick <= @now().tick { @start_timer(id, tick) }
-}
-
 fn Simulation.retry(edit self, id: NodeId) {
   if not @cluster.nodes[id].is_waiting() {
-    @timers[id].is_set = false
-    @timers[id].skipped.watch_from(@now().tick)
+    @is_timer_set[id] = false
+    @naps[id].arrivals.watch_from(@now().tick)
     return
   }
 
   reaction = @cluster.apply(id, :retry_timer)
-
-  // A busy node would soon wake again, and a nap costs more than one retry.
-  is_busy = replace(edit @timers[id].is_busy, false)
-  if @may_nap and not is_busy and stall.is_in_vain(edit @cluster, reaction) {
-    @begin_nap(reaction)
-    return
-  }
-
+  if @try_to_nap(reaction) { return }
   if not reaction.events.is_empty() { @wake_nappers(id) }  // It has given up its round.
   @absorb(reaction)
   @timeline.schedule(@now().plus(@network.retry_period()), :retry_timer(id))
   @attend_to(id)
-}
-
-fn Simulation.begin_nap(edit self, retry: Reaction) {
-  var nap = Nap { began: @now() }
-  for ticket in retry.tickets {
-    nap.peers.add(@cluster.packets[ticket].to)
-    @plan_flight(ticket, nap.began, edit nap.flights)
-  }
-
-  for peer in nap.peers { @timers[peer].nappers.add(retry.node) }
-  for flight in nap.flights { @timers[flight.to].skipped.add(flight.arrival.tick) }
-  @timers[retry.node].nap = nap
-}
-
-// Decides the fate of a packet that changes nothing. It's delivered early, just to see its answers.
-fn Simulation.plan_flight(edit self, ticket: Ticket, sent: Instant, edit flights: List<Flight>) {
-  if @network.draw_loss(edit @rng) {
-    @cluster.drop_packet(ticket)
-    return
-  }
-
-  arrival = sent.arrival(@network.draw_delay(edit @rng))
-  reaction = @cluster.deliver(ticket)
-  flights.push(Flight { ticket, to: reaction.node, sent, arrival })
-  for answer in reaction.tickets { @plan_flight(answer, arrival, edit flights) }
-}
-
-// Ends any nap. Whichever packets of its latest retry would still be on their way now arrive.
-fn Simulation.wake(edit self, id: NodeId) {
-  nap = @timers[id].nap.take() else return
-  period = @network.retry_period()
-  next_retry = nap.began.next_after(@now(), period)
-  @timeline.schedule(next_retry, :retry_timer(id))
-  for peer in nap.peers { @timers[peer].nappers.swap_remove(id) }
-
-  skipped_ticks = next_retry.tick - period - nap.began.tick
-  for flight in nap.flights {
-    @catch_up_timer(flight.to)
-    @timers[flight.to].skipped.remove(flight.arrival.tick, @now().tick)
-    arrival = flight.arrival.plus(skipped_ticks)
-    if @now().is_before(arrival) and not @now().is_before(flight.sent.plus(skipped_ticks)) {
-      @timeline.schedule(arrival, :arrival(flight.ticket, @network.draw_repeat(edit @rng)))
-    } else {
-      @cluster.drop_packet(flight.ticket)
-    }
-  }
-}
-
-fn Simulation.wake_nappers(edit self, id: NodeId) {
-  for napper in @timers[id].nappers.keys() { @wake(napper) }
-}
-
-fn Simulation.wake_for_packet(edit self, ticket: Ticket) {
-  packet = @cluster.packets[ticket]
-  if @timers[packet.to].nap is none and @timers[packet.to].nappers.is_empty() { return }
-  if @cluster.nodes[packet.to].is_unmoved_by(packet.from, packet.body) { return }
-  @wake(packet.to)
-
-  // A link's packet bears only on the two nodes that the link joins.
-  if packet.body is :link(_) { @wake(packet.from) } else { @wake_nappers(packet.to) }
 }
 
 fn Simulation.perform(edit self, id: NodeId, action: Action) {
@@ -346,7 +255,7 @@ fn Simulation.apply(edit self, id: NodeId, input: Input) {
     // A message that has to queue behind earlier ones isn't part of a retry yet.
     :send(_, _) => if not reaction.tickets.is_empty() {
       @wake(id)
-      @timers[id].is_busy = true
+      @naps[id].is_busy = true
     }
     else => {
       @wake(id)
@@ -363,7 +272,7 @@ fn Simulation.absorb(edit self, reaction: Reaction) {
   for event in reaction.events {
     @record.note(@now().tick, reaction.node, event)
     @update_autosaves(reaction.node, event)
-    if event is :received(_, _) { @timers[reaction.node].is_busy = true }
+    if event is :received(_, _) { @naps[reaction.node].is_busy = true }
   }
 
   for ticket in reaction.tickets {

@@ -240,17 +240,17 @@ fn steady_network(delay: Delay) -> Network {
   Network { seed: 1, min_delay: delay, max_delay: delay, loss: 0, repeats: 0 }
 }
 
-test "skipping a stall changes nothing that's reported" (orders: Orders) {
+test "naps change nothing that's reported" (orders: Orders) {
   (delay, stretch) = each((1, 1), (1, 7), (2, 1), (5, 25), (1_000_000, 10_000_000))
   planned = script_of(orders, u32(stretch))
-  skipping = run(planned, steady_network(u32(delay)))
+  napping = run(planned, steady_network(u32(delay)))
   plain = run(planned, steady_network(u32(delay)), may_nap: false)
-  expect report.render(skipping, planned.names) == report.render(plain, planned.names)
+  expect report.render(napping, planned.names) == report.render(plain, planned.names)
 }
 
 // All that's due to happen, in order, if every nap ends now.
 fn outlook(take simulation: Simulation) -> List<(Instant, Packet?)> {
-  for id in 0..simulation.timers.size { simulation.wake(id) }
+  for id in 0..simulation.naps.size { simulation.wake(id) }
   var due = List<(Instant, Packet?)>()
   while simulation.timeline.queue.peek() is some(next) {
     packet: Packet? = if next.happening is :arrival(ticket, _) {
@@ -268,14 +268,14 @@ fn outlook(take simulation: Simulation) -> List<(Instant, Packet?)> {
 
 // A timer or a packet that's out of place seldom shows in a report, so this looks at all of them.
 fn expect_naps_change_nothing(planned: Script, delay: Delay) {
-  var skipping = Simulation(4, steady_network(delay))
+  var napping = Simulation(4, steady_network(delay))
   var plain = Simulation(4, steady_network(delay), may_nap: false)
   for line in planned.lines {
-    skipping.run_until(line.tick)
-    skipping.follow(line)
+    napping.run_until(line.tick)
+    napping.follow(line)
     plain.run_until(line.tick)
     plain.follow(line)
-    expect outlook(skipping) == outlook(plain)
+    expect outlook(napping) == outlook(plain)
   }
 }
 
