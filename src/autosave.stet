@@ -63,6 +63,9 @@ pub fn Autosave.begin(edit self) -> Int {
   @discards + 1
 }
 
+// From when an autosave begins until its round is committed or discarded.
+pub fn Autosave.is_open(self) -> Bool { @under_way is not none }
+
 pub fn Autosave.note_step(edit self, tick: Int) {
   @oldest_unsaved = min(@oldest_unsaved else tick, tick)
   @unsaved = proof_only(@unsaved + [tick])

@@ -6,9 +6,13 @@ part of simulation
 // One packet's way through the network.
 data Flight { ticket: Ticket, to: NodeId, sent: Instant, arrival: Instant }
 
-// The first retry of a nap: when it was, whom it went to, and the packets and answers that weren't
-// lost.
-data Nap { began: Instant, peers: Set<NodeId> = Set(), flights: List<Flight> = [] }
+// What a nap repeats: its first retry.
+data Nap {
+  began: Instant,
+  canceled: Round?,            // The last round that its node had canceled by then.
+  peers: Set<NodeId> = Set(),  // The nodes that it went to.
+  flights: List<Flight> = [],  // Its packets and the answers to them, apart from lost ones.
+}
 
 // The naps that bear on one node.
 data Naps {
@@ -49,7 +53,7 @@ fn changes_nothing(edit cluster: Cluster, ticket: Ticket) -> Bool {
 }
 
 fn Simulation.begin_nap(edit self, retry: Reaction) {
-  var nap = Nap { began: @now() }
+  var nap = Nap { began: @now(), canceled: @cluster.nodes[retry.node].checkpoints.canceled }
   for ticket in retry.tickets {
     nap.peers.add(@cluster.packets[ticket].to)
     @plan_flight(ticket, nap.began, edit nap.flights)
@@ -98,6 +102,33 @@ fn Simulation.wake_nappers(edit self, id: NodeId) {
   for napper in @naps[id].nappers.keys() { @wake(napper) }
 }
 
+// Ends the naps that a node's input bears on, once the node has taken it. Its own nap ends if its
+// retries may have changed, and its nappers' do if its answers may have. Waking a node draws on the
+// network's chances, so even a needless wake would change what a seed prints.
+fn Simulation.wake_for_input(edit self, input: Input, reaction: Reaction) {
+  id = reaction.node
+  node = @cluster.nodes[id]
+  (changes_retries, changes_answers) = match input {
+    :work(_) => (false, false)
+    // A message that has to queue behind earlier ones isn't part of a retry yet.
+    :send(_, _) => (not reaction.tickets.is_empty(), false)
+    // An autosave that ends as it begins changes none of its leader's retries.
+    :begin_checkpoint if @agendas[id].autosave.is_open() => (not node.is_running(), true)
+    // A leader takes no nap, and changes its answers only if it gives up its round.
+    :cancel_checkpoint | :retry_timer if not reaction.events.is_empty() => (false, true)
+    :retry_timer => (false, false)
+    // A member's cancel changes none of its answers, and only its first changes its retries.
+    :cancel_checkpoint =>
+      (@naps[id].own is some(nap) and nap.canceled != node.checkpoints.canceled, false)
+    :begin_checkpoint | :disk(_) | :crash | :restart => (true, true)
+  }
+
+  if changes_retries { @wake(id) }
+  if changes_answers { @wake_nappers(id) }
+  if changes_retries and input is :send(_, _) { @naps[id].is_busy = true }
+}
+
+// Ends the naps that a packet bears on, before it's delivered.
 fn Simulation.wake_for_packet(edit self, ticket: Ticket) {
   packet = @cluster.packets[ticket]
   if @naps[packet.to].own is none and @naps[packet.to].nappers.is_empty() { return }

@@ -91,7 +91,7 @@ fn Simulation.follow(edit self, line: Line) {
     :checkpoint => @agendas[id].checkpoints.push_back(@agendas[id].actions.size)
     :cancel => {
       if not @cluster.nodes[id].can_cancel() { return }  // It doesn't even start the retry timer.
-      @cancel(id)
+      @apply(id, :cancel_checkpoint)
     }
     :autosave(age) => {
       @record.note_autosave_line()
@@ -175,28 +175,10 @@ fn Simulation.set_autosave_alarm(edit self, id: NodeId) {
 
 fn Simulation.begin_autosave(edit self, id: NodeId) {
   try_number = @agendas[id].autosave.begin()
-  reaction = @cluster.apply(id, :begin_checkpoint)
-
-  // A round that ends as it begins changes none of its leader's retries, so that nap can go on.
-  if not @cluster.nodes[id].is_running() { @wake(id) }
-  @wake_nappers(id)
-  @absorb(reaction)
-
+  @apply(id, :begin_checkpoint)
   round = Round { leader: id, number: @cluster.nodes[id].checkpoints.last_led() }
   @record.note_autosave(round, try_number)
   @attend_to(id)
-}
-
-fn Simulation.cancel(edit self, id: NodeId) {
-  was_leading = @cluster.nodes[id].checkpoints.is_leading
-  earlier = @cluster.nodes[id].checkpoints.canceled
-  reaction = @cluster.apply(id, :cancel_checkpoint)
-
-  // A member's cancel changes none of its answers, and only its first changes its retries. A leader
-  // takes no nap.
-  if was_leading { @wake_nappers(id) }
-  if @cluster.nodes[id].checkpoints.canceled != earlier { @wake(id) }
-  @absorb(reaction)
 }
 
 fn Simulation.update_autosaves(edit self, id: NodeId, event: Event) {
@@ -231,7 +213,7 @@ fn Simulation.retry(edit self, id: NodeId) {
 
   reaction = @cluster.apply(id, :retry_timer)
   if @try_to_nap(reaction) { return }
-  if not reaction.events.is_empty() { @wake_nappers(id) }  // It has given up its round.
+  @wake_for_input(:retry_timer, reaction)
   @absorb(reaction)
   @timeline.schedule(@now().plus(@network.retry_period()), :retry_timer(id))
   @attend_to(id)
@@ -250,19 +232,7 @@ fn Simulation.perform(edit self, id: NodeId, action: Action) {
 
 fn Simulation.apply(edit self, id: NodeId, input: Input) {
   reaction = @cluster.apply(id, input)
-  match input {
-    :work(_) => {}
-    // A message that has to queue behind earlier ones isn't part of a retry yet.
-    :send(_, _) => if not reaction.tickets.is_empty() {
-      @wake(id)
-      @naps[id].is_busy = true
-    }
-    else => {
-      @wake(id)
-      @wake_nappers(id)
-    }
-  }
-
+  @wake_for_input(input, reaction)
   @absorb(reaction)
 }
 
