@@ -105,7 +105,7 @@ fn Simulation.wake_nappers(edit self, id: NodeId) {
 // Ends the naps that a node's input bears on, once the node has taken it. Its own nap ends if its
 // retries may have changed, and its nappers' do if its answers may have. Waking a node draws on the
 // network's chances, so even a needless wake would change what a seed prints.
-fn Simulation.wake_for_input(edit self, input: Input, reaction: Reaction) {
+inline fn Simulation.wake_for_input(edit self, input: Input, reaction: Reaction) {
   id = reaction.node
   node = @cluster.nodes[id]
   (changes_retries, changes_answers) = match input {
@@ -113,7 +113,7 @@ fn Simulation.wake_for_input(edit self, input: Input, reaction: Reaction) {
     // A message that has to queue behind earlier ones isn't part of a retry yet.
     :send(_, _) => (not reaction.tickets.is_empty(), false)
     // An autosave that ends as it begins changes none of its leader's retries.
-    :begin_checkpoint if @agendas[id].autosave.is_open() => (not node.is_running(), true)
+    :begin_checkpoint if @alarms[id].autosave.is_open() => (not node.is_running(), true)
     // A leader takes no nap, and changes its answers only if it gives up its round.
     :cancel_checkpoint | :retry_timer if not reaction.events.is_empty() => (false, true)
     :retry_timer => (false, false)

@@ -1,6 +1,10 @@
 // Plays a script on a cluster, with a simulated clock and network. It goes on until every line has
 // been done, and no node is waiting for anything. The same seed always gives the same run.
+//
+// This file follows the lines, runs the retry timers and carries the packets. Of its parts,
+// src/alarms.stet begins the autosaves, and src/naps.stet skips the retries that are in vain.
 import random
+import ./agenda { Agenda }
 import ./autosave { Autosave }
 import ./checkpoint { Round }
 import ./cluster { Cluster, Reaction, Ticket }
@@ -12,7 +16,7 @@ import ./script { Action, Line, Script }
 import ./state { NodeId }
 import ./timeline { Timeline }
 
-part naps
+part alarms, naps
 
 type Happening =
   | arrival(ticket: Ticket, will_repeat: Bool)
@@ -21,24 +25,13 @@ type Happening =
   | disk_full_over(NodeId)
   | autosave_alarm(NodeId)
 
-// What the script has asked of one node so far.
-data Agenda {
-  actions: List<Action> = [],
-  // For each checkpoint that it has yet to begin, the number of actions that come first.
-  checkpoints: Deque<Size> = Deque(),
-  // Crashes may overlap, and so may the times when the disk is full.
-  crashes_in_force: Int = 0,
-  disk_fulls_in_force: Int = 0,
-  autosave: Autosave,
-  autosave_alarm: Int? = none,  // The tick of the last one that was set.
-}
-
 type Simulation {
   network: Network,
   may_nap: Bool,
   rng: random.Rng,
   cluster: Cluster,
   agendas: List<Agenda>,
+  alarms: List<Alarm>,
   is_timer_set: List<Bool>,  // A retry timer stays set during a nap, though it isn't scheduled.
   naps: List<Naps>,
   record: Record,
@@ -56,7 +49,8 @@ fn Simulation.new(
     may_nap,
     rng: random.new(network.seed),
     cluster: Cluster(size),
-    agendas: List.filled(size, Agenda { autosave: Autosave(network.retry_period(), last_tick) }),
+    agendas: List.filled(size, Agenda()),
+    alarms: List.filled(size, Alarm { autosave: Autosave(network.retry_period(), last_tick) }),
     is_timer_set: List.filled(size, false),
     naps: List.filled(size, Naps { arrivals: NapArrivals(network.retry_period()) }),
     record: Record(size),
@@ -87,15 +81,15 @@ fn Simulation.follow(edit self, line: Line) {
   @timeline.move_to_lines(line.tick)
   id = line.node
   match line.command {
-    :act(action) => @agendas[id].actions.push(action)
-    :checkpoint => @agendas[id].checkpoints.push_back(@agendas[id].actions.size)
+    :act(action) => @agendas[id].add_action(action)
+    :checkpoint => @agendas[id].add_checkpoint()
     :cancel => {
       if not @cluster.nodes[id].can_cancel() { return }  // It doesn't even start the retry timer.
       @apply(id, :cancel_checkpoint)
     }
     :autosave(age) => {
       @record.note_autosave_line()
-      @agendas[id].autosave.set(age)
+      @alarms[id].autosave.set(age)
       @set_autosave_alarm(id)
       return  // Nothing has happened to the node itself, so its retry timer doesn't start.
     }
@@ -136,7 +130,7 @@ fn Simulation.advance(edit self) {
       @agendas[id].disk_fulls_in_force -= 1
       if @agendas[id].disk_fulls_in_force == 0 { @apply(id, :disk(true)) }
     }
-    :autosave_alarm(id) => if @next_autosave(id) == @now().tick { @begin_autosave(id) }
+    :autosave_alarm(id) => @begin_autosave_if_due(id)
   }
 }
 
@@ -145,8 +139,7 @@ fn Simulation.attend_to(edit self, id: NodeId) {
   while @cluster.nodes[id].is_running() {
     done = @cluster.nodes[id].live.actions
     edit agenda = @agendas[id]
-    if agenda.checkpoints.first() is some(due) and due <= done {
-      _ = agenda.checkpoints.pop_front()
+    if agenda.take_checkpoint(done) {
       @apply(id, :begin_checkpoint)
     } else if done < agenda.actions.size {
       @perform(id, agenda.actions[done])
@@ -158,41 +151,6 @@ fn Simulation.attend_to(edit self, id: NodeId) {
   @catch_up_timer(id)
   @start_timer(id, @now().tick)
   @set_autosave_alarm(id)
-}
-
-fn Simulation.next_autosave(self, id: NodeId) -> Int? {
-  tick = try @agendas[id].autosave.next_from(@now().tick)
-  if @cluster.nodes[id].is_running() { tick } else { none }
-}
-
-// An alarm is never taken back. The node is judged again when it goes off.
-fn Simulation.set_autosave_alarm(edit self, id: NodeId) {
-  tick = @next_autosave(id) else return
-  if @agendas[id].autosave_alarm == tick { return }
-  @agendas[id].autosave_alarm = tick
-  @timeline.schedule(Instant { tick, stage: :autosave, node: id }, :autosave_alarm(id))
-}
-
-fn Simulation.begin_autosave(edit self, id: NodeId) {
-  try_number = @agendas[id].autosave.begin()
-  @apply(id, :begin_checkpoint)
-  round = Round { leader: id, number: @cluster.nodes[id].checkpoints.last_led() }
-  @record.note_autosave(round, try_number)
-  @attend_to(id)
-}
-
-fn Simulation.update_autosaves(edit self, id: NodeId, event: Event) {
-  match event {
-    :received(_, _) => @agendas[id].autosave.note_step(@now().tick)
-    :rolled_back(_, _) => @agendas[id].autosave.note_rollback()
-    :checkpoint(:ended(round, :committed)) => for member in @record.attempts[round].members {
-      @agendas[member].autosave.note_commit()
-    }
-    :checkpoint(:ended(_, :refused(_, :busy(other)))) =>
-      @agendas[id].autosave.note_discard(@now().tick, other)
-    :checkpoint(:ended(_, _)) => @agendas[id].autosave.note_discard(@now().tick)
-    :checkpoint(:began(_) | :saved(_)) | :crashed(_) => {}
-  }
 }
 
 // Unless the timer is set already, it runs out at whole periods after this tick.
@@ -220,7 +178,7 @@ fn Simulation.retry(edit self, id: NodeId) {
 }
 
 fn Simulation.perform(edit self, id: NodeId, action: Action) {
-  if action is not :work(0) { @agendas[id].autosave.note_step(@now().tick) }
+  if action is not :work(0) { @alarms[id].autosave.note_step(@now().tick) }
   match action {
     :work(units) => {
       @record.note_work(id, units)
@@ -230,7 +188,8 @@ fn Simulation.perform(edit self, id: NodeId, action: Action) {
   }
 }
 
-fn Simulation.apply(edit self, id: NodeId, input: Input) {
+// This and wake_for_input are inline, so that a step of work pays for no other kind of input.
+inline fn Simulation.apply(edit self, id: NodeId, input: Input) {
   reaction = @cluster.apply(id, input)
   @wake_for_input(input, reaction)
   @absorb(reaction)
