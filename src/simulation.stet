@@ -60,13 +60,8 @@ fn Simulation.new(
 pub fn run(script: Script, network: Network, may_nap: Bool = true) -> Record {
   last_tick = script.lines.last()?.tick else 0
   var simulation = Simulation(script.names.size, network, may_nap, last_tick)
-  for line in script.lines {
-    simulation.run_until(line.tick)
-    simulation.follow(line)
-  }
-
-  simulation.run_until(Int.max_value())
-  if simulation.cluster.nodes.any(node => node.is_waiting()) { panic("every wait ends") }
+  for line in script.lines { simulation.follow(line) }
+  simulation.finish()
   simulation.record
 }
 
@@ -77,7 +72,14 @@ fn Simulation.run_until(edit self, tick: Int) {
   while @timeline.has_any_before_lines(tick) { @advance() }
 }
 
+fn Simulation.finish(edit self) {
+  @run_until(Int.max_value())
+  if @cluster.nodes.any(node => node.is_waiting()) { panic("every wait ends") }
+}
+
+// Runs until the line's tick, and does what it says.
 fn Simulation.follow(edit self, line: Line) {
+  @run_until(line.tick)
   @timeline.move_to_lines(line.tick)
   id = line.node
   match line.command {

@@ -7,15 +7,25 @@ import ./report
 import ./script { Command }
 import ./state { Steps }
 
-// Every packet takes one tick. The nodes are a, b, c and d, which are 0 to 3.
-fn play(lines: [Str]) -> Record {
-  network = Network { seed: 1, max_delay: 1, loss: 0, repeats: 0 }
-  run(script.parse("nodes a b c d\n{lines.join("\n")}"), network)
+// On this network nothing is left to chance, so two runs can be compared tick for tick.
+fn steady_network(delay: Delay) -> Network {
+  Network { seed: 1, min_delay: delay, max_delay: delay, loss: 0, repeats: 0 }
 }
 
-fn outcomes(record: Record) -> List<Outcome> {
-  record.attempts.values().map(attempt => (attempt.ending else panic("every round ends")).outcome)
+// The nodes are a, b, c and d, which are 0 to 3.
+fn script_from(lines: [Str]) -> Script { script.parse("nodes a b c d\n{lines.join("\n")}") }
+
+// Every packet takes one tick.
+fn play(lines: [Str]) -> Record { run(script_from(lines), steady_network(1)) }
+
+fn endings(record: Record) -> List<(Int, Outcome)> {
+  record.attempts.values().map(attempt => {
+    ending = attempt.ending else panic("every round ends")
+    (ending.tick, ending.outcome)
+  })
 }
+
+fn outcomes(record: Record) -> List<Outcome> { endings(record).map(ending => ending.1) }
 
 fn losses(record: Record) -> List<(NodeId, Steps)> {
   record.rollbacks.values().flat_map(crash => crash.losses.map(loss => (loss.node, loss.steps)))
@@ -235,11 +245,6 @@ test "a run ends as it would have with no crash and no lost packet, however long
   expect_nothing_is_lost(planned, Network { seed, max_delay: pause + 1, loss, repeats })
 }
 
-// On this network nothing is left to chance, so the two runs can be compared tick for tick.
-fn steady_network(delay: Delay) -> Network {
-  Network { seed: 1, min_delay: delay, max_delay: delay, loss: 0, repeats: 0 }
-}
-
 test "naps change nothing that's reported" (orders: Orders) {
   (delay, stretch) = each((1, 1), (1, 7), (2, 1), (5, 25), (1_000_000, 10_000_000))
   planned = script_of(orders, u32(stretch))
@@ -271,12 +276,16 @@ fn expect_naps_change_nothing(planned: Script, delay: Delay) {
   var napping = Simulation(4, steady_network(delay))
   var plain = Simulation(4, steady_network(delay), may_nap: false)
   for line in planned.lines {
-    napping.run_until(line.tick)
     napping.follow(line)
-    plain.run_until(line.tick)
     plain.follow(line)
     expect outlook(napping) == outlook(plain)
   }
+}
+
+// The runs are compared only at lines, so this adds `filler` as a line at each of the first ticks.
+fn expect_naps_change_nothing_at_each_tick(lines: [Str], filler: Str, delay: Delay = 1) {
+  fillers = List.filled_by(35, tick => "{tick} {filler}").join("\n")
+  expect_naps_change_nothing(script_from(lines + [fillers]), delay)
 }
 
 test "naps leave every timer and packet where it would have been" (orders: Orders) {
@@ -313,9 +322,8 @@ test "a nap ends when the answers to its retries change" {
     List.filled(200, Text("4 b send c hi")) + ["{tick} b crash 0"]
   }
 
-  each_tick = List.filled_by(30, at => "{at} d work 1")
-  start = "nodes a b c d\n0 b send a hi\n5 a checkpoint\n5 a crash 99"
-  expect_naps_change_nothing(script.parse("{start}\n{(lines + each_tick).join("\n")}"), 1)
+  start = ["0 b send a hi", "5 a checkpoint", "5 a crash 99"]
+  expect_naps_change_nothing_at_each_tick(start + [lines.join("\n")], "d work 1")
 }
 
 // No drawn fault ends during the bystander's lines, which come long after the others. So whoever is
@@ -329,11 +337,7 @@ test "nodes that wait out a crash cost nothing while the script carries on" (
 ) {
   lines = script_of(orders, 10_000_000).lines
   var simulation = Simulation(5, Network { seed, max_delay: pause + 1, loss, repeats })
-  for line in lines {
-    simulation.run_until(line.tick)
-    simulation.follow(line)
-  }
-
+  for line in lines { simulation.follow(line) }
   var tick = (lines.last()?.tick else 0) + 5_000_000
   simulation.run_until(tick)
   for _ in 0..5 {
@@ -639,7 +643,8 @@ fn canceling_script(stretch: u32, edit rng: random.Rng) -> Script {
   planned
 }
 
-fn either_script(stretch: u32, edit rng: random.Rng) -> Script {
+// Runs the test twice: on an autosaving script, and on a canceling one.
+fn script_with_and_without_cancels(stretch: u32, edit rng: random.Rng) -> Script {
   if each(false, true) {
     canceling_script(stretch, edit rng)
   } else {
@@ -649,7 +654,7 @@ fn either_script(stretch: u32, edit rng: random.Rng) -> Script {
 
 fn try_autosaves(seed: Int) {
   var rng = random.new(seed)
-  planned = either_script(u32(1 + rng.below(8)), edit rng)
+  planned = script_with_and_without_cancels(u32(1 + rng.below(8)), edit rng)
   (network, may_nap) =
     each((random_network(edit rng), false), (steady_network(u32(1 + rng.below(2))), true))
   expect report.render(run(planned, network, may_nap), planned.names)
@@ -666,7 +671,7 @@ test "autosaves are the checkpoints that one would place by hand, for a fixed ra
 
 test "a run with autosaves ends and loses nothing, however long its faults last" (seed: Int) {
   var rng = random.new(seed)
-  planned = either_script(each(1, 10_000_000), edit rng)
+  planned = script_with_and_without_cancels(each(1, 10_000_000), edit rng)
   expect_nothing_is_lost(planned, random_network(edit rng))
 }
 
@@ -683,7 +688,6 @@ test "however many short rounds get in its way, a node tries again within twice 
   var simulation = Simulation(3, network, last_tick: 1000), rng = random.new(seed)
   simulation.follow(Line { tick: 0, node: 2, command: :autosave(age) })
   for tick in u32(0)..=1000 {
-    simulation.run_until(tick)
     simulation.follow(Line { tick, node: 1, command: :act(:send(0, "hi")) })
     simulation.follow(Line { tick, node: 0, command: :act(:send(2, "hi")) })
     if simulation.next_autosave(2) == Int(tick) and rng.below(20) > 0 {
@@ -691,7 +695,7 @@ test "however many short rounds get in its way, a node tries again within twice 
     }
   }
 
-  simulation.run_until(Int.max_value())
+  simulation.finish()
   tries = simulation.record.attempts.values().filter(attempt => attempt.leader == 2)
   expect tries.any(attempt => attempt.ending?.outcome is some(:refused(_, :busy(_))))
   for at, attempt in tries {
@@ -734,15 +738,8 @@ test "an autosave's wait goes by the age that it began with" {
 
 test "naps leave every timer and packet where it would have been, with autosaves" {
   var rng = random.new(each(0..400))
-  planned = either_script(u32(1 + rng.below(3)), edit rng)
+  planned = script_with_and_without_cancels(u32(1 + rng.below(3)), edit rng)
   expect_naps_change_nothing(planned, u32(1 + rng.below(2)))
-}
-
-fn endings(record: Record) -> List<(Int, Outcome)> {
-  record.attempts.values().map(attempt => {
-    ending = attempt.ending else panic("every round ends")
-    (ending.tick, ending.outcome)
-  })
 }
 
 // a leads from tick 10, and b joins at 11. They wait for c until tick 37.
@@ -775,7 +772,7 @@ test "a cancel that arrives just after the last answer leaves the commit standin
   expect endings(record) == [(7, :committed)] and losses(record) == [(1, 0)]
 }
 
-// Looks at each node just before its `cancel` line, and judges the run by the ticket's words.
+// Looks at each node just before its `cancel` line, and judges the run by the rules on cancels.
 fn try_cancels(seed: Int) {
   var rng = random.new(seed)
   planned = canceling_script(u32(1 + rng.below(8)), edit rng)
@@ -796,7 +793,7 @@ fn try_cancels(seed: Int) {
     simulation.follow(line)
   }
 
-  simulation.run_until(Int.max_value())
+  simulation.finish()
   record = simulation.record
   for (tick, id, round) in cancels {
     ending = record.attempts[round].ending else panic("every round ends")
@@ -812,12 +809,8 @@ fn try_cancels(seed: Int) {
 
   // The other `cancel` lines only count toward the last tick.
   var without = Simulation(4, network, last_tick: last_tick)
-  for line in needed {
-    without.run_until(line.tick)
-    without.follow(line)
-  }
-
-  without.run_until(Int.max_value())
+  for line in needed { without.follow(line) }
+  without.finish()
   expect report.render(without.record, planned.names) == report.render(record, planned.names)
 }
 
@@ -832,17 +825,15 @@ test "a cancel ends the round that its node is in, for a fixed range of seeds" {
 // b naps while its leader is down, and d naps because b is paused.
 test "naps leave every timer and packet where it would have been, when a waiting member cancels" {
   tick = each(10..20)
-  start = "nodes a b c d\n0 b send a hi\n5 a checkpoint\n5 a crash {each(17, 99)}\n6 d send b hi"
-  cancels = "{tick} b cancel\n{tick + each(0..8)} b cancel"
-  each_tick = List.filled_by(35, at => "{at} c work 1").join("\n")
-  expect_naps_change_nothing(script.parse("{start}\n{cancels}\n{each_tick}"), each(1, 2))
+  start = ["0 b send a hi", "5 a checkpoint", "5 a crash {each(17, 99)}", "6 d send b hi"]
+  cancels = ["{tick} b cancel", "{tick + each(0..8)} b cancel"]
+  expect_naps_change_nothing_at_each_tick(start[..] + cancels, "c work 1", each(1, 2))
 }
 
 // d naps because a is paused.
 test "a leader's cancel ends the naps of the nodes that wait for it" {
   lines = held_up + ["10 d send a hi", "{each(20..30)} a cancel"]
-  each_tick = List.filled_by(35, at => "{at} b work 0").join("\n")
-  expect_naps_change_nothing(script.parse("nodes a b c d\n{lines.join("\n")}\n{each_tick}"), 1)
+  expect_naps_change_nothing_at_each_tick(lines, "b work 0")
 }
 
 type Count = Int where 0 <= it <= 100
@@ -853,7 +844,7 @@ fn stuck_sender(saved: Count, unsaved: Count, lines: Str) -> Script {
   before = "1 b send c hi\n".repeat(saved) + "1 b checkpoint\n"
   after = "1 b send c hi\n".repeat(unsaved) + "1 b send a hi\n"
   stuck = "1 c send b hi\n1 c checkpoint\n100 a checkpoint\n100 a crash 9999\n"
-  script.parse("nodes a b c d\n{before}{after}{stuck}{lines}")
+  script_from([before, after, stuck, lines])
 }
 
 // c's steps, and whether it's running, at each tick from its crash at 200.
