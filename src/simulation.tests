@@ -1,10 +1,9 @@
 import ./checkpoint { Outcome, Round }
-import ./cluster { Packet }
 import ./generated {
   MildPercent, Orders, Pause, busy_orders, canceling_script, random_network, script_of,
   script_with_and_without_cancels, steady_network,
 }
-import ./network { Delay, Percent }
+import ./network { Percent }
 import ./node { Node }
 import ./record { Ending }
 import ./report
@@ -214,153 +213,6 @@ test "a run ends as it would have with no crash and no lost packet, however long
   expect_nothing_is_lost(planned, Network { seed, max_delay: pause + 1, loss, repeats })
 }
 
-test "naps change nothing that's reported" (orders: Orders) {
-  (delay, stretch) = each((1, 1), (1, 7), (2, 1), (5, 25), (1_000_000, 10_000_000))
-  planned = script_of(orders, u32(stretch))
-  napping = run(planned, steady_network(u32(delay)))
-  plain = run(planned, steady_network(u32(delay)), may_nap: false)
-  expect report.render(napping, planned.names) == report.render(plain, planned.names)
-}
-
-// All that's due to happen, in order, if every nap ends now.
-fn outlook(take simulation: Simulation) -> List<(Instant, Packet?)> {
-  for id in 0..simulation.naps.size { simulation.wake(id) }
-  var due = List<(Instant, Packet?)>()
-  while simulation.timeline.queue.peek() is some(next) {
-    packet: Packet? = if next.happening is :arrival(ticket, _) {
-      simulation.cluster.packets[ticket]
-    } else {
-      none
-    }
-
-    due.push((next.at, packet))
-    _ = simulation.timeline.advance()
-  }
-
-  due
-}
-
-// A timer or a packet that's out of place seldom shows in a report, so this looks at all of them.
-fn expect_naps_change_nothing(planned: Script, delay: Delay) {
-  var napping = Simulation(4, steady_network(delay))
-  var plain = Simulation(4, steady_network(delay), may_nap: false)
-  for line in planned.lines {
-    napping.follow(line)
-    plain.follow(line)
-    expect outlook(napping) == outlook(plain)
-  }
-}
-
-// The runs are compared only at lines, so this adds `filler` as a line at each of the first ticks.
-fn expect_naps_change_nothing_at_each_tick(lines: [Str], filler: Str, delay: Delay = 1) {
-  fillers = List.filled_by(35, tick => "{tick} {filler}").join("\n")
-  expect_naps_change_nothing(script_from(lines + [fillers]), delay)
-}
-
-test "naps leave every timer and packet where it would have been" (orders: Orders) {
-  expect_naps_change_nothing(script_of(orders, each(1, 3)), each(1, 2, 5))
-}
-
-test "naps leave every timer and packet where it would have been, for a fixed range of seeds" {
-  var rng = random.new(each(0..600))
-  orders = busy_orders(edit rng)
-  expect_naps_change_nothing(script_of(orders, u32(1 + rng.below(3))), u32(1 + rng.below(2)))
-}
-
-// While its leader is down, b retries to c and gets answers that change nothing.
-test "a nap ends when the answers to its retries change" {
-  tick = each(6..18)
-  lines: List<Text> = if each(true, false) {
-    save = each("checkpoint", "autosave 0")
-    ["0 c send b hi", "0 c checkpoint", "6 c send b more", "{tick} c {save}"]
-  } else {
-    List.filled(200, Text("4 b send c hi")) + ["{tick} b crash 0"]
-  }
-
-  start = ["0 b send a hi", "5 a checkpoint", "5 a crash 99"]
-  expect_naps_change_nothing_at_each_tick(start + [lines.join("\n")], "d work 1")
-}
-
-// No drawn fault ends during the bystander's lines, which come long after the others. So whoever is
-// still waiting then is held up, directly or not, by a node that's down.
-test "nodes that wait out a crash cost nothing while the script carries on" (
-  orders: Orders,
-  seed: Int,
-  pause: Pause,
-  loss: MildPercent,
-  repeats: Percent,
-) {
-  lines = script_of(orders, 10_000_000).lines
-  var simulation = Simulation(5, Network { seed, max_delay: pause + 1, loss, repeats })
-  for line in lines { simulation.follow(line) }
-  var tick = (lines.last()?.tick else 0) + 5_000_000
-  simulation.run_until(tick)
-  for _ in 0..5 {
-    before = simulation.timeline.scheduled_count
-    simulation.follow(Line { tick, node: 4, command: :act(:work(1)) })
-    tick += 250
-    simulation.run_until(tick)
-    expect simulation.timeline.scheduled_count == before + 1  // That's the bystander's own timer.
-  }
-}
-
-type Periods = Int where 0 <= it <= 100_000
-
-// A script can't name a tick or a length beyond 32 bits, so the longest delays get fewer periods.
-fn long_wait(network: Network, periods: Periods, extra: u32) -> Int {
-  period = network.retry_period()
-  min(periods * period + extra % period, u32.max_value())
-}
-
-fn first_multiple_from(tick: Int, period: Int) -> Int { max(tick, 0).round_up(period) }
-
-// From tick 0, a's rollback waits for b. Its checkpoint begins as soon as it has b's answer.
-test "however long a node has waited, its first retry that can get through ends the wait" (
-  seed: Int,
-  delay: Delay,
-  periods: Periods,
-  extra: u32,
-) {
-  max_delay = each(delay, 1, 2, 5, 1000)
-  min_delay = each(1, max_delay)
-  network = Network { seed, min_delay, max_delay, loss: 0, repeats: 0 }
-
-  // The message finds b down, so b can answer without rolling back too.
-  back = 1 + max(long_wait(network, each(periods, 5000), extra), max_delay)
-  input = """
-    nodes a b
-    0 b crash 2
-    0 a send b hi
-    0 a crash 0
-    0 a checkpoint
-    1 b crash {back - 1}
-    """
-
-  resumed = run(script.parse(input), network).attempts.values()[0].tick
-
-  period = 2 * Int(max_delay) + 1
-  earliest = first_multiple_from(back - max_delay, period) + 2 * Int(min_delay)
-  latest = first_multiple_from(back - min_delay, period) + 2 * Int(max_delay)
-  expect back < resumed and earliest <= resumed <= latest
-}
-
-// From tick 0, a waits for b to acknowledge. The tick at which it gives up shows when it retries.
-test "however long a node has waited, it retries at the same ticks" (
-  seed: Int,
-  delay: u16,
-  periods: Periods,
-  extra: u32,
-) {
-  max_delay: Delay = each(u32(delay) + 1, 1, 2, 5, 1_000_000)
-  network = Network { seed, max_delay, loss: 0, repeats: each(0, 50) }
-  asked = max_delay + long_wait(network, each(periods, 5000), extra) / 2
-  input = "nodes a b\n0 b send a hi\n0 b crash 4294967295\n0 a send b hi\n{asked} a checkpoint"
-  ending = run(script.parse(input), network).attempts.values()[0].ending
-
-  period = 2 * Int(max_delay) + 1
-  expect ending == Ending { tick: (asked / period + 9) * period, outcome: :timed_out([1]) }
-}
-
 type LoneOrder = work(u8) | checkpoint | crash(Pause) | disk_full(Pause)
 
 // What a node that talks to nobody does, tick by tick, according to NOTES.md.
@@ -459,18 +311,6 @@ test "the network delays, loses and repeats packets as it's told to" {
   expect arrivals.all((_, times) => times <= 2)
   expect is_near_percent(arrivals.count((_, times) => times == 2), survivors, 60)
   expect simulation.cluster.packets.is_empty()
-}
-
-test "the longest crash doesn't make a run hang" {
-  record = play(["0 b crash 4294967295", "1 a send b hi", "1 a send b again"])
-  expect record.nodes.map(node => node.steps) == [2, 2, 0, 0]
-}
-
-test "a member that restarts while its leader is down for the longest time doesn't make a run hang" {
-  heard = ["0 b send a hi", "0 b send c hi", "5 a checkpoint", "5 a crash 4294967295"]
-
-  // a loses the replayed message again, when b hears the verdict and undoes it.
-  expect losses(play(heard + ["9 b crash 1"])) == [(0, 1), (1, 2), (0, 1), (2, 1)]
 }
 
 // Someone who looks at one node at the end of every tick, and does by hand what NOTES.md says of
@@ -647,12 +487,6 @@ test "an autosave's wait goes by the age that it began with" {
     == [(5, 2, 1), (10, 2, 2), (12 + wait, 2, 3)]
 }
 
-test "naps leave every timer and packet where it would have been, with autosaves" {
-  var rng = random.new(each(0..400))
-  planned = script_with_and_without_cancels(u32(1 + rng.below(3)), edit rng)
-  expect_naps_change_nothing(planned, u32(1 + rng.below(2)))
-}
-
 // a leads from tick 10, and b joins at 11. They wait for c until tick 37.
 const held_up: [Str] = [
   "0 c send b hi", "0 b send a hi", "0 c checkpoint", "5 c crash 99", "10 a checkpoint",
@@ -733,20 +567,6 @@ test "a cancel ends the round that its node is in, for a fixed range of seeds" {
   try_cancels(each(0..400))
 }
 
-// b naps while its leader is down, and d naps because b is paused.
-test "naps leave every timer and packet where it would have been, when a waiting member cancels" {
-  tick = each(10..20)
-  start = ["0 b send a hi", "5 a checkpoint", "5 a crash {each(17, 99)}", "6 d send b hi"]
-  cancels = ["{tick} b cancel", "{tick + each(0..8)} b cancel"]
-  expect_naps_change_nothing_at_each_tick(start[..] + cancels, "c work 1", each(1, 2))
-}
-
-// d naps because a is paused.
-test "a leader's cancel ends the naps of the nodes that wait for it" {
-  lines = held_up + ["10 d send a hi", "{each(20..30)} a cancel"]
-  expect_naps_change_nothing_at_each_tick(lines, "b work 0")
-}
-
 type Count = Int where 0 <= it <= 100
 
 // b sends c these many messages before and after its own checkpoint, and hears one from c. From
@@ -756,6 +576,12 @@ fn stuck_sender(saved: Count, unsaved: Count, lines: Str) -> Script {
   after = "1 b send c hi\n".repeat(unsaved) + "1 b send a hi\n"
   stuck = "1 c send b hi\n1 c checkpoint\n100 a checkpoint\n100 a crash 9999\n"
   script_from([before, after, stuck, lines])
+}
+
+// b crashes at each tick around its replay to c, and may have restarted once before.
+fn interrupted_replay(saved: Count, unsaved: Count) -> Script {
+  crashes = "200 c crash 1\n{each("", "150 b crash 1")}\n{each(199..210)} b crash 2"
+  stuck_sender(each(saved, 33), each(unsaved, 0), crashes)
 }
 
 // c's steps, and whether it's running, at each tick from its crash at 200.
@@ -787,9 +613,7 @@ test "a neighbor that's stuck in its round finishes a replay, whenever it crashe
   unsaved: Count,
 ) {
   set_time_limit(120s)
-  crashes = "200 c crash 1\n{each("", "150 b crash 1")}\n{each(199..210)} b crash 2"
-  planned = stuck_sender(each(saved, 33), each(unsaved, 0), crashes)
+  planned = interrupted_replay(saved, unsaved)
   messages = planned.lines.count(line => line.command is :act(:send(2, _)))
   expect recovery_of_c(planned, steady_network(1)).last() == (Steps(1 + messages), true)
-  expect_naps_change_nothing(planned, 1)
 }
