@@ -1,3 +1,5 @@
+// Tests of whole runs, by subject. Those of autosaves are in src/alarms.tests, and those of naps in
+// src/naps.tests.
 import ./checkpoint { Outcome, Round }
 import ./generated {
   MildPercent, Orders, Pause, canceling_script, random_network, script_of, steady_network,
@@ -6,6 +8,8 @@ import ./network { Percent }
 import ./record { Ending }
 import ./report
 import ./state { Steps }
+
+// --- Helpers that several subjects share
 
 // The nodes are a, b, c and d, which are 0 to 3.
 fn script_from(lines: [Str]) -> Script { script.parse("nodes a b c d\n{lines.join("\n")}") }
@@ -30,6 +34,39 @@ fn replays(record: Record) -> List<Text> {
   record.rollbacks.values()
     .flat_map(crash => crash.replays.map(sent => record.messages[sent].label))
 }
+
+fn paused_ticks(record: Record) -> List<Int> { record.nodes.map(node => node.paused_ticks) }
+
+fn expect_nothing_is_lost(planned: Script, network: Network) {
+  record = run(planned, network)
+  autosaves = record.attempts.count((_, attempt) => attempt.autosave_try is not none)
+  expect outcomes(record).size - autosaves
+    == planned.lines.count(line => line.command is :checkpoint)
+  expect autosaves == 0 or planned.lines.any(line => line.command is :autosave(_))
+
+  var steps = [0; 4], labels = Map<(NodeId, NodeId), List<Text>>()
+  for line in planned.lines {
+    if line.command is :act(:work(units)) { steps[line.node] += units }
+    if line.command is :act(:send(to, label)) {
+      steps[line.node] += 1
+      steps[to] += 1
+      labels.get_or_insert((line.node, to), []).push(label)
+    }
+  }
+
+  var heard = Map<(NodeId, NodeId), List<Text>>()
+  for id, progress in record.nodes {
+    expect progress.steps == steps[id]
+    for payload in progress.receipts {
+      message = record.messages[payload]
+      heard.get_or_insert((message.from, id), []).push(message.label)
+    }
+  }
+
+  expect heard == labels
+}
+
+// --- Checkpoints and rollbacks
 
 test "a crash undoes its receivers' steps, and its senders replay" {
   record = play(["0 a send b in", "5 b work 3", "5 b send c out", "5 d work 9", "20 b crash 5"])
@@ -84,6 +121,27 @@ test "a rollback doesn't wait for the round that an unaffected neighbor is in" {
   expect record.attempts.values().map(attempt => attempt.tick) == [5, 9]
 }
 
+// a leads from tick 5 to 6, and rolls back from 55 to 57. b saves at 6, and is down from 10 to 30.
+// At 56 it replays its message, and then hears the verdict and undoes it. So a rolls back again
+// from 57 to 61, and b ends its rollback at 60.
+test "a wait for a verdict or a rollback is a pause, apart from the time spent down" {
+  record = play(["0 b send a hi", "5 a checkpoint", "6 a crash 49", "10 b crash 20"])
+  expect paused_ticks(record) == [1 + 2 + 4, 4 + 30, 0, 0]
+}
+
+test "a run ends as it would have with no crash and no lost packet, however long its faults last" (
+  orders: Orders,
+  seed: Int,
+  pause: Pause,
+  loss: MildPercent,
+  repeats: Percent,
+) {
+  planned = script_of(orders, each(1, 10_000_000))
+  expect_nothing_is_lost(planned, Network { seed, max_delay: pause + 1, loss, repeats })
+}
+
+// --- Faults, and the order of things within a tick
+
 test "a node stays down until the last of its overlapping crashes is over" {
   record = play(["0 a crash 50", "1 a crash 5", "2 a checkpoint"])
   expect record.rollbacks.size == 1 and record.attempts.values()[0].tick == 50
@@ -120,54 +178,20 @@ test "after a crash of no length, a node's notice follows the packets of earlier
   expect losses(play(["0 b send a hi", "5 c send a hi", "5 b crash 0"])) == [(1, 1), (0, 2)]
 }
 
-fn paused_ticks(record: Record) -> List<Int> { record.nodes.map(node => node.paused_ticks) }
+type Faults = List<(Pause, Pause)> where it.size <= 3
 
-// a leads from tick 5 to 6, and rolls back from 55 to 57. b saves at 6, and is down from 10 to 30.
-// At 56 it replays its message, and then hears the verdict and undoes it. So a rolls back again
-// from 57 to 61, and b ends its rollback at 60.
-test "a wait for a verdict or a rollback is a pause, apart from the time spent down" {
-  record = play(["0 b send a hi", "5 a checkpoint", "6 a crash 49", "10 b crash 20"])
-  expect paused_ticks(record) == [1 + 2 + 4, 4 + 30, 0, 0]
-}
-
-fn expect_nothing_is_lost(planned: Script, network: Network) {
-  record = run(planned, network)
-  autosaves = record.attempts.count((_, attempt) => attempt.autosave_try is not none)
-  expect outcomes(record).size - autosaves
-    == planned.lines.count(line => line.command is :checkpoint)
-  expect autosaves == 0 or planned.lines.any(line => line.command is :autosave(_))
-
-  var steps = [0; 4], labels = Map<(NodeId, NodeId), List<Text>>()
-  for line in planned.lines {
-    if line.command is :act(:work(units)) { steps[line.node] += units }
-    if line.command is :act(:send(to, label)) {
-      steps[line.node] += 1
-      steps[to] += 1
-      labels.get_or_insert((line.node, to), []).push(label)
-    }
-  }
-
-  var heard = Map<(NodeId, NodeId), List<Text>>()
-  for id, progress in record.nodes {
-    expect progress.steps == steps[id]
-    for payload in progress.receipts {
-      message = record.messages[payload]
-      heard.get_or_insert((message.from, id), []).push(message.label)
-    }
-  }
-
-  expect heard == labels
-}
-
-test "a run ends as it would have with no crash and no lost packet, however long its faults last" (
-  orders: Orders,
-  seed: Int,
-  pause: Pause,
-  loss: MildPercent,
-  repeats: Percent,
+// The request arrives at tick 11, before that tick's lines. If b answers it, the round ends at 12.
+test "a packet meets a fault only after the tick that it begins, and before the tick that it ends" (
+  faults: Faults,
 ) {
-  planned = script_of(orders, each(1, 10_000_000))
-  expect_nothing_is_lost(planned, Network { seed, max_delay: pause + 1, loss, repeats })
+  (fault, setup) = each(("disk-full", "0 b work 1"), ("crash", "0 b checkpoint"))
+  lines = faults.map(((start, length)) => "{6 + start} b {fault} {length}")
+  request: List<Text> = ["10 a checkpoint"]
+  ordered = each(request + lines, lines + request)
+  record = play(["0 b send a hi", setup] + ordered.map(line => line[..]))
+  is_met = faults.any(((start, length)) => 6 + start < 11 < 6 + start + length)
+  ending = record.attempts[Round { leader: 0, number: 1 }].ending
+  expect (ending == Ending { tick: 12, outcome: :committed }) != is_met
 }
 
 type LoneOrder = work(u8) | checkpoint | crash(Pause) | disk_full(Pause)
@@ -229,21 +253,7 @@ test "a node on its own does its lines in order, as soon as it's up" (
   expect outcomes(record) == model.attempts.map(a => a.1) and losses(record) == model.losses
 }
 
-type Faults = List<(Pause, Pause)> where it.size <= 3
-
-// The request arrives at tick 11, before that tick's lines. If b answers it, the round ends at 12.
-test "a packet meets a fault only after the tick that it begins, and before the tick that it ends" (
-  faults: Faults,
-) {
-  (fault, setup) = each(("disk-full", "0 b work 1"), ("crash", "0 b checkpoint"))
-  lines = faults.map(((start, length)) => "{6 + start} b {fault} {length}")
-  request: List<Text> = ["10 a checkpoint"]
-  ordered = each(request + lines, lines + request)
-  record = play(["0 b send a hi", setup] + ordered.map(line => line[..]))
-  is_met = faults.any(((start, length)) => 6 + start < 11 < 6 + start + length)
-  ending = record.attempts[Round { leader: 0, number: 1 }].ending
-  expect (ending == Ending { tick: 12, outcome: :committed }) != is_met
-}
+// --- The network
 
 fn is_near_percent(part: Int, whole: Int, percent: Int) -> Bool {
   (100 * part - percent * whole).abs() <= 3 * whole
@@ -269,6 +279,8 @@ test "the network delays, loses and repeats packets as it's told to" {
   expect is_near_percent(arrivals.count((_, times) => times == 2), survivors, 60)
   expect simulation.cluster.packets.is_empty()
 }
+
+// --- Cancels
 
 // a leads from tick 10, and b joins at 11. They wait for c until tick 37.
 const held_up: [Str] = [
@@ -349,6 +361,8 @@ test "a cancel ends the round that its node is in, on time, and does nothing els
 test "a cancel ends the round that its node is in, for a fixed range of seeds" {
   try_cancels(each(0..400))
 }
+
+// --- Replays by a neighbor that has restarted in its round
 
 type Count = Int where 0 <= it <= 100
 
