@@ -3,17 +3,37 @@ import server/scenarios { CommandResult, run_command, start_command }
 
 const bank: [u8] = embed "../examples/bank.txt"
 const bank_report: [u8] = embed "../examples/bank.out"
+const cases = embed "cases/"
 
 fn with_tool(scene: fn()) {
   scenarios.run(main, autostart: false, files: [("bank.txt", bank.utf8_lossy())], scene)
 }
 
-// Runs a script on a network where every packet takes one tick.
-fn output_of(lines: [Str]) -> Text { run_command("--max-delay 1", input: lines.join("\n")).stdout }
+// Runs a script that has to succeed. By default, every packet takes one tick.
+fn report_of(lines: [Str], options: Str = "--max-delay 1") -> Text {
+  result = run_command(options, input: lines.join("\n"))
+  expect result.exit_code == 0 and result.stderr == ""
+  result.stdout
+}
 
 fn expect_report(options: Str, input: Str, expected: Str) {
+  with_tool(() => { expect report_of([input], options) == "{expected}\n" })
+}
+
+// Each file in src/cases/ says what it shows, and then has these sections. To add a case, add a
+// file.
+fn section(file: Str, title: Str) -> Str {
+  (_, some(rest)) = file.cut_text("\n--- {title}\n") else panic("a case has each section")
+  rest.cut_text("\n--- ").0
+}
+
+test "each case in src/cases/ prints its report" with scenarios {
+  path = each(cases.map(case => case.0))
+  (_, bytes) = cases.first_where(case => case.0 == path) else panic("the path is a case's")
+  file = bytes.utf8_lossy()
   with_tool(() => {
-    expect run_command(options, input: input) == CommandResult { stdout: "{expected}\n" }
+    expect report_of([section(file, "script")], section(file, "options").trim())
+      == section(file, "report")
   })
 }
 
@@ -43,7 +63,7 @@ test "each option sets its own part of the network" with scenarios {
 
 test "replayed messages are listed in the order that they were received again" with scenarios {
   with_tool(() => {
-    text = output_of(["nodes a b", "0 a send b one", "0 a send b two", "5 b crash 1"])
+    text = report_of(["nodes a b", "0 a send b one", "0 a send b two", "5 b crash 1"])
     expect text.contains("  replayed:     a -> b: one\n  replayed:     a -> b: two\n\n")
   })
 }
@@ -51,11 +71,11 @@ test "replayed messages are listed in the order that they were received again" w
 test "a failed attempt says why" with scenarios {
   with_tool(() => {
     heard = ["nodes a b", "0 b send a hi", "0 a send b hi"]
-    expect output_of(heard + ["5 b crash 99", "5 a checkpoint"]).contains("(no answer from b)")
-    expect output_of(heard + ["5 a checkpoint", "5 a crash 1"]).contains("(its leader crashed)")
-    expect output_of(heard + ["5 a checkpoint", "5 b checkpoint"])
+    expect report_of(heard + ["5 b crash 99", "5 a checkpoint"]).contains("(no answer from b)")
+    expect report_of(heard + ["5 a checkpoint", "5 a crash 1"]).contains("(its leader crashed)")
+    expect report_of(heard + ["5 a checkpoint", "5 b checkpoint"])
       .contains("(a is in another round)")
-    expect output_of(heard + ["5 b crash 1", "5 a checkpoint"]).contains("(b has undone messages")
+    expect report_of(heard + ["5 b crash 1", "5 a checkpoint"]).contains("(b has undone messages")
   })
 }
 
@@ -70,154 +90,10 @@ test "a leader gives up at its ninth retry, and names every node that was silent
   })
 }
 
-test "a neighbor that's down fails an attempt, though it had saved enough" with scenarios {
-  input = """
-    nodes driver rates
-    0 rates send driver today
-    5 rates checkpoint
-    10 rates crash 5000
-    30 driver checkpoint
-    5020 driver checkpoint
-    """
-
-  expected = """
-    tick 5: rates wants a checkpoint
-      participants: rates
-      left alone:   driver
-      outcome:      committed at tick 5
-
-    tick 10: rates crashes
-      rolled back:  rates
-      left alone:   driver
-      lost steps:   rates 0
-      replayed:     none
-
-    tick 30: driver wants a checkpoint
-      participants: driver
-      left alone:   rates
-      outcome:      discarded at tick 57 (no answer from rates)
-
-    tick 5020: driver wants a checkpoint
-      participants: driver
-      left alone:   rates
-      outcome:      committed at tick 5022
-
-    node    steps  checkpoints  rollbacks  lost steps
-    driver      1            1          0           0
-    rates       1            1          1           0
-    """
-
-  expect_report("--max-delay 1", input, expected)
-}
-
-test "drivers carry on while their proxy is down" with scenarios {
-  input = """
-    nodes proxy d0 d1
-    0 proxy crash 3600000
-    250 d1 send proxy r
-    500 d0 send proxy r
-    750 d0 send proxy r
-    1000 d1 checkpoint
-    3600010 proxy checkpoint
-    """
-
-  expected = """
-    tick 0: proxy crashes
-      rolled back:  proxy
-      left alone:   d0, d1
-      lost steps:   proxy 0
-      replayed:     none
-
-    tick 1000: d1 wants a checkpoint
-      participants: d1
-      left alone:   proxy, d0
-      outcome:      committed at tick 1000
-
-    tick 3600010: proxy wants a checkpoint
-      participants: proxy, d0
-      left alone:   d1
-      outcome:      committed at tick 3600012
-
-    node   steps  checkpoints  rollbacks  lost steps
-    proxy      3            1          1           0
-    d0         2            1          0           0
-    d1         1            1          0           0
-    """
-
-  expect_report("--max-delay 1", input, expected)
-}
-
-test "a driver carries on while its proxy's rollback waits" with scenarios {
-  input = """
-    nodes proxy ledger d0
-    0 proxy send ledger open
-    5 ledger crash 3600000
-    6 proxy crash 1
-    250 d0 send proxy r
-    500 d0 send proxy r
-    3600050 proxy checkpoint
-    """
-
-  expected = """
-    tick 5: ledger crashes
-      rolled back:  ledger
-      left alone:   proxy, d0
-      lost steps:   ledger 1
-      replayed:     none
-
-    tick 6: proxy crashes
-      rolled back:  proxy
-      left alone:   ledger, d0
-      lost steps:   proxy 1
-      replayed:     none
-
-    tick 3600050: proxy wants a checkpoint
-      participants: proxy, d0
-      left alone:   ledger
-      outcome:      committed at tick 3600052
-
-    node    steps  checkpoints  rollbacks  lost steps
-    proxy       3            1          1           1
-    ledger      1            0          1           1
-    d0          2            1          0           0
-    """
-
-  expect_report("--max-delay 1", input, expected)
-}
-
-test "a node gets its message soon after a long crash, on a slow network" with scenarios {
-  input = """
-    nodes a b
-    0 b crash 100000
-    1 a send b hello
-    100020 b crash 1
-    """
-
-  expected = """
-    tick 0: b crashes
-      rolled back:  b
-      left alone:   a
-      lost steps:   b 0
-      replayed:     none
-
-    tick 100020: b crashes
-      rolled back:  b
-      left alone:   a
-      lost steps:   b 1
-      replayed:     a -> b: hello
-
-    node  steps  checkpoints  rollbacks  lost steps
-    a         1            0          0           0
-    b         1            0          2           1
-    """
-
-  expect_report("--max-delay 5", input, expected)
-}
-
 test "a node can crash again while it waits for a verdict" with scenarios {
   with_tool(() => {
     // The verdict arrives at tick 8, while b is down.
-    text = output_of(["nodes a b", "0 b send a hi", "5 a checkpoint", "6 b crash 3", "9 b crash 2"])
+    text = report_of(["nodes a b", "0 b send a hi", "5 a checkpoint", "6 b crash 3", "9 b crash 2"])
     expect text.contains("tick 6: b crashes, and crashes again before it can roll back\n")
     expect text.contains("tick 9: b crashes\n  rolled back:  b\n  left alone:   a\n")
   })
@@ -225,7 +101,7 @@ test "a node can crash again while it waits for a verdict" with scenarios {
 
 test "a script can't put control characters on the terminal" with scenarios {
   with_tool(() => {
-    text = output_of(["nodes a b", "0 a send b \u{1b}[2J", "5 b crash 1"])
+    text = report_of(["nodes a b", "0 a send b \u{1b}[2J", "5 b crash 1"])
     expect text.contains("[2J") and not text.contains("\u{1b}")
   })
 }
@@ -257,29 +133,6 @@ test "the line that refuses a name is safe to show" with scenarios {
     expect result.exit_code == 1 and result.stderr.starts_with("checkpoints: line 1: `a")
     expect result.stderr.char_list().filter(shown => shown.is_unsafe_to_print()) == ['\n']
   })
-}
-
-test "names that only resemble those are valid, and so is any label or comment" with scenarios {
-  input = """
-    nodes None nonesuch café # none, really
-    0 None send nonesuch none, thanks
-    5 nonesuch crash 1
-    """
-
-  expected = """
-    tick 5: nonesuch crashes
-      rolled back:  nonesuch
-      left alone:   None, café
-      lost steps:   nonesuch 1
-      replayed:     None -> nonesuch: none, thanks
-
-    node      steps  checkpoints  rollbacks  lost steps
-    None          1            0          0           0
-    nonesuch      1            0          1           1
-    café          0            0          0           0
-    """
-
-  expect_report("--max-delay 1", input, expected)
 }
 
 test "an autosave draws in the nodes that it depends on, and the totals show the pauses"
@@ -972,64 +825,6 @@ test "a stuck round that refuses an autosave again still doubles its wait" with 
   expect_report("--max-delay 1", input, expected)
 }
 
-test "a neighbor that has restarted in its round answers a rollback that doesn't affect it"
-    with scenarios {
-  input = """
-    nodes ledger proxy driver
-    0 driver autosave off
-    0 proxy send driver page
-    2 proxy checkpoint
-    3 proxy send ledger debit
-    10 ledger checkpoint
-    12 ledger crash 100000
-    12 proxy crash 4
-    30 driver crash 1
-    40 driver checkpoint
-    """
-
-  expected = """
-    tick 2: proxy wants a checkpoint
-      participants: proxy
-      left alone:   ledger, driver
-      outcome:      committed at tick 2
-
-    tick 10: ledger wants a checkpoint
-      participants: ledger, proxy
-      left alone:   driver
-      outcome:      committed at tick 12
-
-    tick 12: ledger crashes
-      rolled back:  ledger
-      left alone:   proxy, driver
-      lost steps:   ledger 0
-      replayed:     none
-
-    tick 12: proxy crashes
-      rolled back:  proxy
-      left alone:   ledger, driver
-      lost steps:   proxy 0
-      replayed:     none
-
-    tick 30: driver crashes
-      rolled back:  driver
-      left alone:   ledger, proxy
-      lost steps:   driver 1
-      replayed:     proxy -> driver: page
-
-    tick 40: driver wants a checkpoint
-      participants: driver
-      left alone:   ledger, proxy
-      outcome:      committed at tick 42
-
-    node    steps  checkpoints  rollbacks  lost steps  paused ticks
-    ledger      1            1          1           0             2
-    proxy       2            2          1           0         99999
-    driver      1            1          1           1             4
-    """
-
-  expect_report("--max-delay 1", input, expected)
-}
-
 test "a member that has canceled draws no more nodes in" with scenarios {
   input = """
     nodes driver proxy ledger
@@ -1062,49 +857,6 @@ test "a member that has canceled draws no more nodes in" with scenarios {
     """
 
   expect_report("--max-delay 1", input, expected)
-}
-
-test "a late request for an undone message leaves its sender alone" with scenarios {
-  input = """
-    nodes proxy driver
-    0 driver autosave off
-    0 driver send proxy login
-    10 proxy checkpoint
-    10 proxy crash 0
-    10 driver crash 0
-    12 proxy crash 100000
-    """
-
-  expected = """
-    tick 10: proxy wants a checkpoint
-      participants: proxy
-      left alone:   driver
-      outcome:      discarded at tick 10 (its leader crashed)
-
-    tick 10: proxy crashes
-      rolled back:  proxy
-      left alone:   driver
-      lost steps:   proxy 1
-      replayed:     none
-
-    tick 10: driver crashes
-      rolled back:  driver
-      left alone:   proxy
-      lost steps:   driver 1
-      replayed:     none
-
-    tick 12: proxy crashes
-      rolled back:  proxy
-      left alone:   driver
-      lost steps:   proxy 0
-      replayed:     none
-
-    node    steps  checkpoints  rollbacks  lost steps  paused ticks
-    proxy       1            0          2           1             2
-    driver      1            0          1           1             2
-    """
-
-  expect_report("--seed 18", input, expected)
 }
 
 test "a lone carriage return is a mistake, in a label or a comment" with scenarios {
