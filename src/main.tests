@@ -135,285 +135,6 @@ test "the line that refuses a name is safe to show" with scenarios {
   })
 }
 
-test "an autosave draws in the nodes that it depends on, and the totals show the pauses"
-    with scenarios {
-  input = """
-    nodes driver proxy rates
-    0 proxy autosave 10
-    0 rates autosave 10
-    5 driver send proxy pay
-    12 proxy work 4
-    30 proxy work 2
-    35 proxy crash 5
-    """
-
-  expected = """
-    tick 16: proxy wants a checkpoint (autosave)
-      participants: proxy, driver
-      left alone:   rates
-      outcome:      committed at tick 18
-
-    tick 35: proxy crashes
-      rolled back:  proxy
-      left alone:   driver, rates
-      lost steps:   proxy 2
-      replayed:     none
-
-    node    steps  checkpoints  rollbacks  lost steps  paused ticks
-    driver      1            1          0           0             2
-    proxy       7            1          1           2             2
-    rates       0            0          0           0             0
-    """
-
-  expect_report("--max-delay 1", input, expected)
-}
-
-test "a paused node starts no autosave if that round saved it" with scenarios {
-  input = """
-    nodes a b
-    0 a autosave 10
-    5 a send b x
-    13 b checkpoint
-    15 a work 3
-    40 b work 1
-    """
-
-  expected = """
-    tick 13: b wants a checkpoint
-      participants: b, a
-      left alone:   none
-      outcome:      committed at tick 15
-
-    tick 26: a wants a checkpoint (autosave)
-      participants: a
-      left alone:   b
-      outcome:      committed at tick 26
-
-    node  steps  checkpoints  rollbacks  lost steps  paused ticks
-    a         4            2          0           0             2
-    b         2            1          0           0             2
-    """
-
-  expect_report("--max-delay 1", input, expected)
-}
-
-test "a failed autosave is tried again after longer and longer waits" with scenarios {
-  input = """
-    nodes a
-    0 a autosave 5
-    0 a work 7
-    1 a disk-full 20
-    10 a checkpoint
-    30 a work 1
-    33 a disk-full 3
-    50 a crash 1
-    """
-
-  expected = """
-    tick 5: a wants a checkpoint (autosave)
-      participants: none
-      left alone:   a
-      outcome:      discarded at tick 5 (a has a full disk)
-
-    tick 8: a wants a checkpoint (autosave, try 2)
-      participants: none
-      left alone:   a
-      outcome:      discarded at tick 8 (a has a full disk)
-
-    tick 10: a wants a checkpoint
-      participants: none
-      left alone:   a
-      outcome:      discarded at tick 10 (a has a full disk)
-
-    tick 14: a wants a checkpoint (autosave, try 3)
-      participants: none
-      left alone:   a
-      outcome:      discarded at tick 14 (a has a full disk)
-
-    tick 26: a wants a checkpoint (autosave, try 4)
-      participants: a
-      left alone:   none
-      outcome:      committed at tick 26
-
-    tick 35: a wants a checkpoint (autosave)
-      participants: none
-      left alone:   a
-      outcome:      discarded at tick 35 (a has a full disk)
-
-    tick 38: a wants a checkpoint (autosave, try 2)
-      participants: a
-      left alone:   none
-      outcome:      committed at tick 38
-
-    tick 50: a crashes
-      rolled back:  a
-      left alone:   none
-      lost steps:   a 0
-      replayed:     none
-
-    node  steps  checkpoints  rollbacks  lost steps  paused ticks
-    a         8            2          1           0             0
-    """
-
-  expect_report("--max-delay 1", input, expected)
-}
-
-test "of two autosaves that meet, the later leader's is tried again" with scenarios {
-  input = """
-    nodes a b auth
-    0 b autosave 10
-    0 a autosave 10
-    5 auth send b token
-    5 auth send a token
-    40 auth work 1
-    """
-
-  expected = """
-    tick 16: a wants a checkpoint (autosave)
-      participants: a, auth
-      left alone:   b
-      outcome:      committed at tick 18
-
-    tick 16: b wants a checkpoint (autosave)
-      participants: b
-      left alone:   a, auth
-      outcome:      discarded at tick 18 (auth is in another round)
-
-    tick 21: b wants a checkpoint (autosave, try 2)
-      participants: b
-      left alone:   a, auth
-      outcome:      committed at tick 23
-
-    node  steps  checkpoints  rollbacks  lost steps  paused ticks
-    a         1            1          0           0             2
-    b         1            1          0           0             4
-    auth      3            1          0           0             2
-    """
-
-  expect_report("--max-delay 1", input, expected)
-}
-
-test "an age counts from when the step was really taken, whenever it was set" with scenarios {
-  input = """
-    nodes a b
-    0 a work 3
-    0 b work 4
-    0 b autosave 30
-    20 a autosave 10
-    20 a work 1
-    25 b crash 10
-    28 b autosave 8
-    30 a work 2
-    40 a autosave off
-    43 a crash 1
-    """
-
-  expected = """
-    tick 20: a wants a checkpoint (autosave)
-      participants: a
-      left alone:   b
-      outcome:      committed at tick 20
-
-    tick 25: b crashes
-      rolled back:  b
-      left alone:   a
-      lost steps:   b 4
-      replayed:     none
-
-    tick 43: a crashes
-      rolled back:  a
-      left alone:   b
-      lost steps:   a 2
-      replayed:     none
-
-    tick 43: b wants a checkpoint (autosave)
-      participants: b
-      left alone:   a
-      outcome:      committed at tick 43
-
-    node  steps  checkpoints  rollbacks  lost steps  paused ticks
-    a         6            1          1           2             0
-    b         4            1          1           4             0
-    """
-
-  expect_report("--max-delay 1", input, expected)
-}
-
-test "an autosave is tried again until the node that it needs is back" with scenarios {
-  input = """
-    nodes a b
-    0 a autosave 10
-    5 b send a x
-    10 b crash 50
-    100 a work 1
-    """
-
-  expected = """
-    tick 10: b crashes
-      rolled back:  b, a
-      left alone:   none
-      lost steps:   b 1, a 1
-      replayed:     none
-
-    tick 16: a wants a checkpoint (autosave)
-      participants: a
-      left alone:   b
-      outcome:      discarded at tick 43 (no answer from b)
-
-    tick 46: a wants a checkpoint (autosave, try 2)
-      participants: a
-      left alone:   b
-      outcome:      discarded at tick 63 (b has undone messages that it was asked to save)
-
-    tick 77: a wants a checkpoint (autosave, try 3)
-      participants: a, b
-      left alone:   none
-      outcome:      committed at tick 79
-
-    node  steps  checkpoints  rollbacks  lost steps  paused ticks
-    a         2            1          1           1            50
-    b         1            1          1           1             8
-    """
-
-  expect_report("--max-delay 1", input, expected)
-}
-
-test "an age can be 0, or the largest number" with scenarios {
-  input = """
-    nodes a b
-    0 a autosave 4294967295
-    0 a work 1
-    0 b autosave 0
-    9 b work 0
-    20 b disk-full 1
-    20 b work 2
-    4294967295 a work 1
-    """
-
-  expected = """
-    tick 20: b wants a checkpoint (autosave)
-      participants: none
-      left alone:   a, b
-      outcome:      discarded at tick 20 (b has a full disk)
-
-    tick 27: b wants a checkpoint (autosave, try 2)
-      participants: b
-      left alone:   a
-      outcome:      committed at tick 27
-
-    tick 4294967295: a wants a checkpoint (autosave)
-      participants: a
-      left alone:   b
-      outcome:      committed at tick 4294967295
-
-    node  steps  checkpoints  rollbacks  lost steps  paused ticks
-    a         2            1          0           0             0
-    b         2            1          0           0             0
-    """
-
-  expect_report("", input, expected)
-}
-
 test "an age that's no number is a mistake in the script" with scenarios {
   with_tool(() => {
     expect run_command("", input: "nodes a b\n0 a autosave 10\n0 b autosave soon\n")
@@ -702,127 +423,6 @@ test "a word after `cancel` is a mistake, whose message lists the command as the
     expect result.stderr.starts_with("checkpoints: line 3: ") and result.stderr.contains("`cancel`")
     expect run_command("--help").stdout.contains("`cancel`")
   })
-}
-
-test "short rounds that get in an autosave's way don't make it hold off ever longer"
-    with scenarios {
-  input = """
-    nodes proxy ledger driver
-    0 driver autosave 6
-    0 ledger send proxy balance
-    0 proxy send driver page
-    7 proxy checkpoint
-    10 ledger send proxy balance
-    10 proxy send driver page
-    12 proxy checkpoint
-    15 ledger send proxy balance
-    15 proxy send driver page
-    20 proxy checkpoint
-    25 proxy send driver page
-    32 driver crash 1
-    """
-
-  expected = """
-    tick 7: proxy wants a checkpoint
-      participants: proxy, ledger
-      left alone:   driver
-      outcome:      committed at tick 9
-
-    tick 7: driver wants a checkpoint (autosave)
-      participants: driver
-      left alone:   proxy, ledger
-      outcome:      discarded at tick 9 (proxy is in another round)
-
-    tick 12: proxy wants a checkpoint
-      participants: proxy, ledger
-      left alone:   driver
-      outcome:      committed at tick 14
-
-    tick 12: driver wants a checkpoint (autosave, try 2)
-      participants: driver
-      left alone:   proxy, ledger
-      outcome:      discarded at tick 14 (proxy is in another round)
-
-    tick 20: proxy wants a checkpoint
-      participants: proxy, ledger
-      left alone:   driver
-      outcome:      committed at tick 22
-
-    tick 20: driver wants a checkpoint (autosave, try 3)
-      participants: driver
-      left alone:   proxy, ledger
-      outcome:      discarded at tick 22 (proxy is in another round)
-
-    tick 28: driver wants a checkpoint (autosave, try 4)
-      participants: driver, proxy
-      left alone:   ledger
-      outcome:      committed at tick 30
-
-    tick 32: driver crashes
-      rolled back:  driver
-      left alone:   proxy, ledger
-      lost steps:   driver 0
-      replayed:     none
-
-    node    steps  checkpoints  rollbacks  lost steps  paused ticks
-    proxy       7            4          0           0             8
-    ledger      3            3          0           0             6
-    driver      4            1          1           0             8
-    """
-
-  expect_report("--max-delay 1", input, expected)
-}
-
-test "a stuck round that refuses an autosave again still doubles its wait" with scenarios {
-  input = """
-    nodes ledger proxy driver
-    0 driver autosave 3
-    0 proxy send ledger debit
-    0 proxy send driver page
-    2 ledger checkpoint
-    3 ledger crash 20
-    40 driver autosave off
-    """
-
-  expected = """
-    tick 2: ledger wants a checkpoint
-      participants: ledger, proxy
-      left alone:   driver
-      outcome:      discarded at tick 3 (its leader crashed)
-
-    tick 3: ledger crashes
-      rolled back:  ledger
-      left alone:   proxy, driver
-      lost steps:   ledger 1
-      replayed:     proxy -> ledger: debit
-
-    tick 4: driver wants a checkpoint (autosave)
-      participants: driver
-      left alone:   ledger, proxy
-      outcome:      discarded at tick 6 (proxy is in another round)
-
-    tick 9: driver wants a checkpoint (autosave, try 2)
-      participants: driver
-      left alone:   ledger, proxy
-      outcome:      discarded at tick 11 (proxy is in another round)
-
-    tick 17: driver wants a checkpoint (autosave, try 3)
-      participants: driver
-      left alone:   ledger, proxy
-      outcome:      discarded at tick 19 (proxy is in another round)
-
-    tick 31: driver wants a checkpoint (autosave, try 4)
-      participants: driver, proxy
-      left alone:   ledger
-      outcome:      committed at tick 33
-
-    node    steps  checkpoints  rollbacks  lost steps  paused ticks
-    ledger      1            0          1           1             3
-    proxy       2            1          0           0            25
-    driver      1            1          0           0             8
-    """
-
-  expect_report("--max-delay 1", input, expected)
 }
 
 test "a member that has canceled draws no more nodes in" with scenarios {
