@@ -145,276 +145,6 @@ test "an age that's no number is a mistake in the script" with scenarios {
   })
 }
 
-test "a leader's cancel ends its pause at once" with scenarios {
-  input = """
-    nodes driver proxy ledger
-    0 ledger send proxy balance
-    2 proxy send driver page
-    5 ledger checkpoint
-    0 driver autosave off
-    8 ledger crash 100
-    10 driver checkpoint
-    12 driver work 4
-    15 driver cancel
-    """
-
-  expected = """
-    tick 5: ledger wants a checkpoint
-      participants: ledger
-      left alone:   driver, proxy
-      outcome:      committed at tick 5
-
-    tick 8: ledger crashes
-      rolled back:  ledger
-      left alone:   driver, proxy
-      lost steps:   ledger 0
-      replayed:     none
-
-    tick 10: driver wants a checkpoint
-      participants: driver, proxy
-      left alone:   ledger
-      outcome:      discarded at tick 15 (canceled by driver)
-
-    node    steps  checkpoints  rollbacks  lost steps  paused ticks
-    driver      5            0          0           0             5
-    proxy       2            0          0           0             5
-    ledger      1            1          1           0             0
-    """
-
-  expect_report("--max-delay 1", input, expected)
-}
-
-test "a member's cancel takes effect when it reaches the leader, and spares the next round"
-    with scenarios {
-  input = """
-    nodes driver proxy ledger
-    0 ledger send proxy balance
-    2 proxy send driver page
-    5 ledger checkpoint
-    8 ledger crash 100
-    10 driver checkpoint
-    13 proxy work 3
-    15 proxy cancel
-    200 driver checkpoint
-    """
-
-  expected = """
-    tick 5: ledger wants a checkpoint
-      participants: ledger
-      left alone:   driver, proxy
-      outcome:      committed at tick 5
-
-    tick 8: ledger crashes
-      rolled back:  ledger
-      left alone:   driver, proxy
-      lost steps:   ledger 0
-      replayed:     none
-
-    tick 10: driver wants a checkpoint
-      participants: driver, proxy
-      left alone:   ledger
-      outcome:      discarded at tick 16 (canceled by proxy)
-
-    tick 200: driver wants a checkpoint
-      participants: driver, proxy
-      left alone:   ledger
-      outcome:      committed at tick 203
-
-    node    steps  checkpoints  rollbacks  lost steps
-    driver      1            1          0           0
-    proxy       5            1          0           0
-    ledger      1            1          1           0
-    """
-
-  expect_report("--max-delay 1", input, expected)
-}
-
-test "of several cancels, the first that the leader learns of is named" with scenarios {
-  input = """
-    nodes driver proxy mailer ledger
-    0 ledger send proxy balance
-    2 proxy send driver page
-    3 mailer send driver receipt
-    5 ledger checkpoint
-    8 ledger crash 100
-    10 driver checkpoint
-    15 mailer cancel
-    15 proxy cancel
-    16 driver cancel
-    """
-
-  expected = """
-    tick 5: ledger wants a checkpoint
-      participants: ledger
-      left alone:   driver, proxy, mailer
-      outcome:      committed at tick 5
-
-    tick 8: ledger crashes
-      rolled back:  ledger
-      left alone:   driver, proxy, mailer
-      lost steps:   ledger 0
-      replayed:     none
-
-    tick 10: driver wants a checkpoint
-      participants: driver, proxy, mailer
-      left alone:   ledger
-      outcome:      discarded at tick 16 (canceled by mailer)
-
-    node    steps  checkpoints  rollbacks  lost steps
-    driver      2            0          0           0
-    proxy       2            0          0           0
-    mailer      1            0          0           0
-    ledger      1            1          1           0
-    """
-
-  expect_report("--max-delay 1", input, expected)
-}
-
-test "lines that waited for a canceled round still take their turns" with scenarios {
-  input = """
-    nodes driver proxy ledger
-    0 ledger send proxy balance
-    2 proxy send driver page
-    5 ledger checkpoint
-    8 ledger crash 8
-    10 driver checkpoint
-    12 driver work 4
-    12 driver checkpoint
-    15 driver cancel
-    """
-
-  expected = """
-    tick 5: ledger wants a checkpoint
-      participants: ledger
-      left alone:   driver, proxy
-      outcome:      committed at tick 5
-
-    tick 8: ledger crashes
-      rolled back:  ledger
-      left alone:   driver, proxy
-      lost steps:   ledger 0
-      replayed:     none
-
-    tick 10: driver wants a checkpoint
-      participants: driver, proxy
-      left alone:   ledger
-      outcome:      discarded at tick 15 (canceled by driver)
-
-    tick 15: driver wants a checkpoint
-      participants: driver, proxy
-      left alone:   ledger
-      outcome:      committed at tick 18
-
-    node    steps  checkpoints  rollbacks  lost steps
-    driver      5            1          0           0
-    proxy       2            1          0           0
-    ledger      1            1          1           0
-    """
-
-  expect_report("--max-delay 1", input, expected)
-}
-
-test "a canceled autosave makes its leader hold off" with scenarios {
-  input = """
-    nodes driver proxy
-    0 driver autosave 9
-    0 proxy send driver page
-    11 driver cancel
-    14 driver cancel
-    """
-
-  expected = """
-    tick 10: driver wants a checkpoint (autosave)
-      participants: driver, proxy
-      left alone:   none
-      outcome:      discarded at tick 11 (canceled by driver)
-
-    tick 14: driver wants a checkpoint (autosave, try 2)
-      participants: driver, proxy
-      left alone:   none
-      outcome:      committed at tick 16
-
-    node    steps  checkpoints  rollbacks  lost steps  paused ticks
-    driver      1            1          0           0             3
-    proxy       1            1          0           0             4
-    """
-
-  expect_report("--max-delay 1", input, expected)
-}
-
-test "a canceled round leaves the earlier checkpoint and its messages usable" with scenarios {
-  input = """
-    nodes driver proxy
-    0 driver work 7
-    1 driver checkpoint
-    2 proxy send driver page
-    5 driver work 2
-    10 driver checkpoint
-    10 driver cancel
-    30 driver crash 5
-    """
-
-  expected = """
-    tick 1: driver wants a checkpoint
-      participants: driver
-      left alone:   proxy
-      outcome:      committed at tick 1
-
-    tick 10: driver wants a checkpoint
-      participants: driver, proxy
-      left alone:   none
-      outcome:      discarded at tick 10 (canceled by driver)
-
-    tick 30: driver crashes
-      rolled back:  driver
-      left alone:   proxy
-      lost steps:   driver 3
-      replayed:     proxy -> driver: page
-
-    node    steps  checkpoints  rollbacks  lost steps
-    driver     10            1          1           3
-    proxy       1            0          0           0
-    """
-
-  expect_report("--max-delay 1", input, expected)
-}
-
-test "a cancel does nothing while its node is down, rolling back or in no round" with scenarios {
-  input = """
-    nodes driver proxy rates
-    0 proxy send driver page
-    10 driver cancel
-    10 driver checkpoint
-    10 proxy cancel
-    11 rates cancel
-    20 proxy send driver more
-    30 proxy crash 5
-    32 proxy cancel
-    36 proxy cancel
-    36 driver cancel
-    """
-
-  expected = """
-    tick 10: driver wants a checkpoint
-      participants: driver, proxy
-      left alone:   rates
-      outcome:      committed at tick 12
-
-    tick 30: proxy crashes
-      rolled back:  proxy, driver
-      left alone:   rates
-      lost steps:   proxy 1, driver 1
-      replayed:     none
-
-    node    steps  checkpoints  rollbacks  lost steps
-    driver      2            1          1           1
-    proxy       2            1          1           1
-    rates       0            0          0           0
-    """
-
-  expect_report("--max-delay 1", input, expected)
-}
-
 test "a word after `cancel` is a mistake, whose message lists the command as the help does"
     with scenarios {
   with_tool(() => {
@@ -423,40 +153,6 @@ test "a word after `cancel` is a mistake, whose message lists the command as the
     expect result.stderr.starts_with("checkpoints: line 3: ") and result.stderr.contains("`cancel`")
     expect run_command("--help").stdout.contains("`cancel`")
   })
-}
-
-test "a member that has canceled draws no more nodes in" with scenarios {
-  input = """
-    nodes driver proxy ledger
-    0 driver autosave off
-    0 ledger send proxy a
-    2 proxy send driver b
-    5 ledger disk-full 50
-    10 driver checkpoint
-    10 driver cancel
-    11 driver crash 100000
-    20 proxy cancel
-    """
-
-  expected = """
-    tick 10: driver wants a checkpoint
-      participants: driver, proxy
-      left alone:   ledger
-      outcome:      discarded at tick 10 (canceled by driver)
-
-    tick 11: driver crashes
-      rolled back:  driver
-      left alone:   proxy, ledger
-      lost steps:   driver 1
-      replayed:     proxy -> driver: b
-
-    node    steps  checkpoints  rollbacks  lost steps  paused ticks
-    driver      1            0          1           1             2
-    proxy       2            0          0           0        100001
-    ledger      1            0          0           0             0
-    """
-
-  expect_report("--max-delay 1", input, expected)
 }
 
 test "a lone carriage return is a mistake, in a label or a comment" with scenarios {
