@@ -16,32 +16,7 @@ fn report_of(lines: [Str], options: Str = "--max-delay 1") -> Text {
   result.stdout
 }
 
-fn expect_report(options: Str, input: Str, expected: Str) {
-  with_tool(() => { expect report_of([input], options) == "{expected}\n" })
-}
-
-// Each file in src/cases/ says what it shows, and then has these sections. To add a case, add a
-// file.
-fn section(file: Str, title: Str) -> Str {
-  (_, some(rest)) = file.cut_text("\n--- {title}\n") else panic("a case has each section")
-  rest.cut_text("\n--- ").0
-}
-
-test "each case in src/cases/ prints its report" with scenarios {
-  path = each(cases.map(case => case.0))
-  (_, bytes) = cases.first_where(case => case.0 == path) else panic("the path is a case's")
-  file = bytes.utf8_lossy()
-  with_tool(() => {
-    expect report_of([section(file, "script")], section(file, "options").trim())
-      == section(file, "report")
-  })
-}
-
-test "the example prints its participants, replayed messages and lost steps" with scenarios {
-  with_tool(() => {
-    expect run_command("bank.txt") == CommandResult { stdout: bank_report.utf8_lossy() }
-  })
-}
+// --- Options
 
 test "the network's options change a run, and the same seed repeats it" with scenarios {
   option = each("--seed 2", "--max-delay 9", "--loss 30", "--repeats 50")
@@ -61,48 +36,27 @@ test "each option sets its own part of the network" with scenarios {
   })
 }
 
-test "replayed messages are listed in the order that they were received again" with scenarios {
+// --- Exit codes and mistakes
+
+test "each mistake has its exit code" with scenarios {
   with_tool(() => {
-    text = report_of(["nodes a b", "0 a send b one", "0 a send b two", "5 b crash 1"])
-    expect text.contains("  replayed:     a -> b: one\n  replayed:     a -> b: two\n\n")
+    expect run_command("", input: "nodes a\n1 b checkpoint") == CommandResult {
+      exit_code: 1,
+      stderr: "checkpoints: line 2: `b` isn't on the `nodes` line\n",
+    }
+
+    expect run_command("x")
+      == CommandResult { exit_code: 2, stderr: "checkpoints: \"x\": no such file or folder\n" }
+    expect run_command("bank.txt --loss 100").exit_code == 2
+    expect run_command("bank.txt --max-delay 0").exit_code == 2
   })
 }
 
-test "a failed attempt says why" with scenarios {
+test "a reader that goes away ends the tool with 141" with scenarios {
   with_tool(() => {
-    heard = ["nodes a b", "0 b send a hi", "0 a send b hi"]
-    expect report_of(heard + ["5 b crash 99", "5 a checkpoint"]).contains("(no answer from b)")
-    expect report_of(heard + ["5 a checkpoint", "5 a crash 1"]).contains("(its leader crashed)")
-    expect report_of(heard + ["5 a checkpoint", "5 b checkpoint"])
-      .contains("(a is in another round)")
-    expect report_of(heard + ["5 b crash 1", "5 a checkpoint"]).contains("(b has undone messages")
-  })
-}
-
-test "a leader gives up at its ninth retry, and names every node that was silent" with scenarios {
-  max_delay = each(1, 4)
-  lines = ["nodes a b c", "0 c send a hi", "9 b send a hi", "99 b crash 999", "99 c crash 999"]
-  with_tool(() => {
-    input = (lines[..] + ["100 a checkpoint"]).join("\n")
-    tick = 100 + 9 * (2 * max_delay + 1)
-    expect run_command("--max-delay {max_delay}", input: input).stdout
-      .contains("discarded at tick {tick} (no answer from b, c)\n")
-  })
-}
-
-test "a node can crash again while it waits for a verdict" with scenarios {
-  with_tool(() => {
-    // The verdict arrives at tick 8, while b is down.
-    text = report_of(["nodes a b", "0 b send a hi", "5 a checkpoint", "6 b crash 3", "9 b crash 2"])
-    expect text.contains("tick 6: b crashes, and crashes again before it can roll back\n")
-    expect text.contains("tick 9: b crashes\n  rolled back:  b\n  left alone:   a\n")
-  })
-}
-
-test "a script can't put control characters on the terminal" with scenarios {
-  with_tool(() => {
-    text = report_of(["nodes a b", "0 a send b \u{1b}[2J", "5 b crash 1"])
-    expect text.contains("[2J") and not text.contains("\u{1b}")
+    process = start_command("bank.txt")
+    process.close_output()
+    expect process.wait_for_exit(1m) == 141
   })
 }
 
@@ -183,27 +137,76 @@ test "a carriage return can come before a line feed, or last" with scenarios {
     b         1            0          1           1
     """
 
-  expect_report("--max-delay 1", input, expected)
+  with_tool(() => { expect report_of([input]) == "{expected}\n" })
 }
 
-test "each mistake has its exit code" with scenarios {
-  with_tool(() => {
-    expect run_command("", input: "nodes a\n1 b checkpoint") == CommandResult {
-      exit_code: 1,
-      stderr: "checkpoints: line 2: `b` isn't on the `nodes` line\n",
-    }
+// --- Whole reports
 
-    expect run_command("x")
-      == CommandResult { exit_code: 2, stderr: "checkpoints: \"x\": no such file or folder\n" }
-    expect run_command("bank.txt --loss 100").exit_code == 2
-    expect run_command("bank.txt --max-delay 0").exit_code == 2
+test "the example prints its participants, replayed messages and lost steps" with scenarios {
+  with_tool(() => {
+    expect run_command("bank.txt") == CommandResult { stdout: bank_report.utf8_lossy() }
   })
 }
 
-test "a reader that goes away ends the tool with 141" with scenarios {
+// Each file in src/cases/ says what it shows, and then has these sections. To add a case, add a
+// file.
+fn section(file: Str, title: Str) -> Str {
+  (_, some(rest)) = file.cut_text("\n--- {title}\n") else panic("a case has each section")
+  rest.cut_text("\n--- ").0
+}
+
+test "each case in src/cases/ prints its report" with scenarios {
+  path = each(cases.map(case => case.0))
+  (_, bytes) = cases.first_where(case => case.0 == path) else panic("the path is a case's")
+  file = bytes.utf8_lossy()
   with_tool(() => {
-    process = start_command("bank.txt")
-    process.close_output()
-    expect process.wait_for_exit(1m) == 141
+    expect report_of([section(file, "script")], section(file, "options").trim())
+      == section(file, "report")
+  })
+}
+
+// --- Parts of reports
+
+test "replayed messages are listed in the order that they were received again" with scenarios {
+  with_tool(() => {
+    text = report_of(["nodes a b", "0 a send b one", "0 a send b two", "5 b crash 1"])
+    expect text.contains("  replayed:     a -> b: one\n  replayed:     a -> b: two\n\n")
+  })
+}
+
+test "a failed attempt says why" with scenarios {
+  with_tool(() => {
+    heard = ["nodes a b", "0 b send a hi", "0 a send b hi"]
+    expect report_of(heard + ["5 b crash 99", "5 a checkpoint"]).contains("(no answer from b)")
+    expect report_of(heard + ["5 a checkpoint", "5 a crash 1"]).contains("(its leader crashed)")
+    expect report_of(heard + ["5 a checkpoint", "5 b checkpoint"])
+      .contains("(a is in another round)")
+    expect report_of(heard + ["5 b crash 1", "5 a checkpoint"]).contains("(b has undone messages")
+  })
+}
+
+test "a leader gives up at its ninth retry, and names every node that was silent" with scenarios {
+  max_delay = each(1, 4)
+  lines = ["nodes a b c", "0 c send a hi", "9 b send a hi", "99 b crash 999", "99 c crash 999"]
+  with_tool(() => {
+    tick = 100 + 9 * (2 * max_delay + 1)
+    expect report_of(lines[..] + ["100 a checkpoint"], "--max-delay {max_delay}")
+      .contains("discarded at tick {tick} (no answer from b, c)\n")
+  })
+}
+
+test "a node can crash again while it waits for a verdict" with scenarios {
+  with_tool(() => {
+    // The verdict arrives at tick 8, while b is down.
+    text = report_of(["nodes a b", "0 b send a hi", "5 a checkpoint", "6 b crash 3", "9 b crash 2"])
+    expect text.contains("tick 6: b crashes, and crashes again before it can roll back\n")
+    expect text.contains("tick 9: b crashes\n  rolled back:  b\n  left alone:   a\n")
+  })
+}
+
+test "a script can't put control characters on the terminal" with scenarios {
+  with_tool(() => {
+    text = report_of(["nodes a b", "0 a send b \u{1b}[2J", "5 b crash 1"])
+    expect text.contains("[2J") and not text.contains("\u{1b}")
   })
 }
