@@ -1,5 +1,5 @@
 // These tests run the real main on a simulated machine.
-import server/scenarios { CommandResult, run_command, start_command }
+import server/scenarios { CommandResult, run_command, start_command, write_file }
 
 const bank: [u8] = embed "../examples/bank.txt"
 const bank_report: [u8] = embed "../examples/bank.out"
@@ -33,6 +33,41 @@ test "each option sets its own part of the network" with scenarios {
   with_tool(() => {
     expect run_command("bank.txt --seed 7 --max-delay 5 --loss 40 --repeats 10").stdout
       == report.render(simulation.run(planned, network), planned.names)
+  })
+}
+
+test "an option can follow a file, which may have a byte-order mark and lines in any order"
+    with scenarios {
+  input = """
+    \u{feff}nodes driver proxy
+    5 proxy crash 1
+    0 driver send proxy order #12
+    0 driver send proxy pay   bill#7
+    """
+
+  expected = """
+    tick 5: proxy crashes
+      rolled back:  proxy
+      left alone:   driver
+      lost steps:   proxy 2
+      replayed:     driver -> proxy: order
+      replayed:     driver -> proxy: pay bill#7
+
+    node    steps  checkpoints  rollbacks  lost steps
+    driver      2            0          0           0
+    proxy       2            0          1           2
+    """
+
+  with_tool(() => {
+    write_file("run.txt", "{input}\n")
+    expect report_of([], "run.txt --max-delay 1") == "{expected}\n"
+  })
+}
+
+test "an option that's out of range is named, and nothing is run" with scenarios {
+  with_tool(() => {
+    result = run_command("--loss 100", input: "nodes driver\n0 driver checkpoint\n")
+    expect result.exit_code == 2 and result.stdout == "" and result.stderr.contains("loss")
   })
 }
 
