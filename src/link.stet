@@ -15,17 +15,22 @@ pub type Content = data(number: Size, payload: Payload) | ack(received: Size, sa
 // both generations as its sender knew them, and is dropped unless its receiver agrees.
 pub data Message { sender_generation: Size, receiver_generation: Size, content: Content }
 
+// The messages that the peer's last rollback needs sent again.
+data Replay {
+  end: Size,                           // The number after the last of them.
+  is_from_before_crash: Bool = false,  // Whether this node has crashed since the replay began.
+}
+
 pub type Link {
   // These are on disk, though only the part of the log that a checkpoint shows as sent has to be.
   pub readonly generation: Size = 0,
   pub readonly peer_generation: Size = 0,
   log: Deque<Payload> = Deque(),
   pub readonly log_start: Size = 0,  // The number of the first message in the log.
-  replay_end: Size = 0,  // The number after the last message that the peer's rollback needs.
+  replay: Replay? = none,
   // These are lost in a crash.
   pub readonly acknowledged: Size = 0,
   transmitted: Size = 0,
-  has_followed: Bool = false,  // Whether the peer has told it of a rollback.
   // Messages that came early, or while the node was paused.
   pub readonly inbox: Map<Size, Payload> = Map(),
   // For proofs only: every message that this end has sent or received, and hasn't undone.
@@ -123,10 +128,26 @@ pub fn Link.is_unmoved_by(self, message: Message, received: Size) -> Bool {
     or (message.content is :data(number, _) and (number < received or @inbox.has(number)))
 }
 
-// Whether this acknowledges a replay that began since the last crash, or shows that the peer still
-// lacks some of an earlier one.
-pub fn Link.is_replay_ack(self, message: Message) -> Bool {
-  message.content is :ack(received, _) and (@has_followed or received < @replay_end)
+// Whether a node that has restarted inside a round handles this packet. Until it hears the verdict,
+// it can't tell which checkpoint to restore:
+// - It takes no message, since it doesn't know how many it will count as received.
+// - It needs no acknowledgment for its own sake. One would only move the window on, to messages
+//   that a discard may undo, and a retry after the verdict will get another.
+// - But a peer that has rolled back needs its whole replay now, which may be more than one window.
+//   So every acknowledgment counts once a replay has begun since the crash. For one that the crash
+//   broke into, they count as long as they show that the peer lacks some of it.
+pub fn Link.heeds_after_restart(self, message: Message) -> Bool {
+  replay = @replay else return false
+  message.content is :ack(received, _)
+    and (not replay.is_from_before_crash or received < replay.end)
+}
+
+// A crash keeps a replay only if that will need acknowledgments: it isn't over, and it reaches past
+// the oldest window, which retries send anyway.
+fn Link.replay_after_crash(self) -> Replay? {
+  end = (try @replay).end
+  if end <= max(@acknowledged, @log_start + window) { return none }
+  Replay { end, is_from_before_crash: true }
 }
 
 // Handles a packet from the peer, and returns the replies. The node has `received` of the peer's
@@ -178,12 +199,10 @@ fn Link.stamp(self, content: Content) -> Message {
   Message { sender_generation: @generation, receiver_generation: @peer_generation, content }
 }
 
-// A replay is forgotten if it's over, or if retries alone will finish it.
 pub fn Link.crash(edit self) {
-  if @replay_end <= max(@acknowledged, @log_start + window) { @replay_end = 0 }
+  @replay = @replay_after_crash()
   @acknowledged = @log_start
   @transmitted = @log_start
-  @has_followed = false
   @inbox.clear()
 }
 
@@ -197,7 +216,7 @@ pub fn Link.roll_back(edit self, sent: Size, received: Size) {
   while @log.size > sent - @log_start { _ = @log.pop_back() }
   @said = proof_only(@said[..sent])
   @heard = proof_only(@heard[..min(received, @heard.size)])
-  @replay_end = min(@replay_end, sent)
+  if edit @replay is some(replay) { replay.end = min(replay.end, sent) }
   @acknowledged = min(@acknowledged, sent)
   @transmitted = @acknowledged
 }
@@ -212,8 +231,7 @@ pub fn Link.follow_peer(edit self, generation: Size, received: Size) -> List<Mes
   @peer_generation = generation
   @inbox.clear()  // The peer sends again whichever of these it hasn't undone.
   @forget_before(received)
-  @has_followed = true
-  @replay_end = @sent()
+  @replay = Replay { end: @sent() }
   @acknowledged = received
   @retry()
 }

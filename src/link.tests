@@ -72,12 +72,12 @@ test "after a crash, acknowledgments matter only to a replay that retries can't 
   (count, replayed, matters) = each((33, 0, true), (33, 32, true), (33, 33, false), (32, 0, false))
   var sender = Link(), receiver = Link()
   for payload in 0..count { _ = sender.send(payload) }
-  expect not sender.is_replay_ack(receiver.ack(1, 0))
+  expect not sender.heeds_after_restart(receiver.ack(1, 0))
   receiver.roll_back(0, 0)
   _ = sender.follow_peer(receiver.generation, 0)
   _ = sender.handle(receiver.ack(replayed, 0), 0, 0)
-  expect sender.is_replay_ack(receiver.ack(count, 0))
+  expect sender.heeds_after_restart(receiver.ack(count, 0))
   sender.crash()
-  expect sender.is_replay_ack(receiver.ack(1, 0)) == matters
-  expect not sender.is_replay_ack(receiver.ack(count, 0))
+  expect sender.heeds_after_restart(receiver.ack(1, 0)) == matters
+  expect not sender.heeds_after_restart(receiver.ack(count, 0))
 }

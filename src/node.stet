@@ -152,8 +152,9 @@ fn Node.is_outdated(self, peer: NodeId, generation: Size) -> Bool {
 }
 
 // Until it knows which checkpoint to restore, a node uses its links only to send what they hold.
+// Link.heeds_after_restart says which packets it needs for that, and why it ignores the rest.
 fn Node.ignores(self, from: NodeId, message: link.Message) -> Bool {
-  @mode is :restarted and not (@links.get(from) is some(link) and link.is_replay_ack(message))
+  @mode is :restarted and not (@links.get(from) is some(link) and link.heeds_after_restart(message))
 }
 
 // Whether a packet is sure to leave this node as it is, though it may get an answer.
