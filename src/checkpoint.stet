@@ -53,8 +53,18 @@ pub data Output {
 
 pub data Tentative { round: Round, state: State }
 
-// All of this is on disk, apart from the last four fields.
+// A request to save, as the node that's asked sees it.
+pub data Request {
+  asker: NodeId,
+  round: Round,
+  received: Size,  // How many of this node's messages the asker has received.
+  // Whether the asker counted them before it heard of this node's last rollback, which undid the
+  // unsaved ones. Other messages may have their numbers by now.
+  is_outdated: Bool,
+}
+
 pub type Checkpoints {
+  // These are on disk.
   pub readonly id: NodeId,
   pub readonly committed: State = State {},
   pub readonly tentative: Tentative? = none,
@@ -63,6 +73,7 @@ pub type Checkpoints {
   // For each node, the last round that this node led and committed with it as a member. Writing
   // these numbers is what commits a round.
   pub readonly approved: Counts = Counts {},
+  // These are lost in a crash.
   pub readonly is_leading: Bool = false,  // Whether its own last round is still undecided.
   pub readonly poll: Poll = Poll(),
   quiet_retries: Size = 0,
@@ -84,20 +95,14 @@ pub fn Checkpoints.has_decided(self, number: Size) -> Bool {
   number <= @last_led() and not @is_polling(number)
 }
 
-// Whether a request that isn't outdated would make this node a member. No other request changes it.
-pub fn Checkpoints.would_join(
-  self,
-  asker: NodeId,
-  round: Round,
-  received: Size,
-  live: State,
-  has_space: Bool,
-) -> Bool {
+// Whether a request would make this node a member. No other request changes it.
+pub fn Checkpoints.would_join(self, request: Request, live: State, has_space: Bool) -> Bool {
   @tentative is none
     and has_space
-    and round.leader != @id
-    and round.number > @joined.of(round.leader)
-    and @committed.sent.of(asker) < received <= live.sent.of(asker)
+    and not request.is_outdated
+    and request.round.leader != @id
+    and request.round.number > @joined.of(request.round.leader)
+    and @committed.sent.of(request.asker) < request.received <= live.sent.of(request.asker)
 }
 
 // Begins a round, to save `live`.
@@ -142,33 +147,61 @@ pub fn Checkpoints.begin(edit self, live: State, has_space: Bool) -> Output {
   out
 }
 
-// Handles a message from another node, which is outdated if that node hadn't heard of this one's
-// last rollback. `live` is what this node would save.
-pub fn Checkpoints.handle(
-  edit self,
-  from: NodeId,
-  message: Message,
-  is_outdated: Bool,
-  live: State,
-  has_space: Bool,
-) -> Output {
+// Answers a request, and joins its round if it must. `live` is what this node would save.
+pub fn Checkpoints.answer(edit self, request: Request, live: State, has_space: Bool) -> Output {
   proved require steps.is_well_formed(self)
   proved require @tentative is not none or steps.covers(live.sent, @committed.sent)
-  claim steps.is_response(old self, self, from, message)
+  claim steps.is_response(old self, self, request.asker, :request(request.round, request.received))
   claim steps.saves_only(old self, self, live, result.has_committed)
-  claim if old @tentative is none and live.sent.of(from) <= (old @committed).sent.of(from) {
+  claim if old @tentative is none
+      and live.sent.of(request.asker) <= (old @committed).sent.of(request.asker) {
     @tentative is none and not result.has_committed
   }
 
   claim has_space or @tentative is none or identical(@tentative, old @tentative)
   claim steps.vouches_for_all(self, result.messages)
-  claim if message is :request(round, received) {
-    if not is_outdated and (old self).would_join(from, round, received, live, has_space) {
-      @is_in(round)
-    } else {
-      identical(self, old self) and result.events.is_empty()
-    }
+  claim if (old self).would_join(request, live, has_space) {
+    @is_in(request.round)
+  } else {
+    identical(self, old self) and result.events.is_empty()
   }
+
+  Request { asker, round, received, .. } = request
+  var out = Output {}
+
+  // A member's offer answers everyone who asks it, and it repeats that by itself.
+  if round.leader == @id or @is_in(round) { return out }
+  sent = @committed.sent.of(asker)
+  if received <= sent {
+    out.messages.push((round.leader, :already_saved(round.number, asker, sent)))
+  } else if round.number <= @joined.of(round.leader) {
+    // That round is over. If a late request could draw a node in again, it might never die out.
+  } else if @tentative is some(held) {
+    // Of two rounds that meet, the one with the lower leader waits, and its asker will ask again.
+    // The other fails, so that they can't wait for each other.
+    if held.round.leader < round.leader { refuse(round, :busy(held.round), edit out) }
+  } else if request.is_outdated or received > live.sent.of(asker) {
+    refuse(round, :undone, edit out)
+  } else if not has_space {
+    refuse(round, :no_space, edit out)
+  } else {
+    held = @save(round, live)
+    out.events.push(:saved(round))
+    out.messages.push(@offer_to_leader(held))
+    @ask_dependencies(held, edit out)
+  }
+
+  out
+}
+
+// Handles any message but a request. None of these makes a node save.
+pub fn Checkpoints.handle(edit self, from: NodeId, message: Message) -> Output {
+  proved require steps.is_well_formed(self) and message is not :request(_, _)
+  claim steps.is_response(old self, self, from, message)
+  claim steps.saves_only(old self, self, steps.latest(old self), result.has_committed)
+  claim if old @tentative is none { @tentative is none and not result.has_committed }
+  claim @tentative is none or identical(@tentative, old @tentative)
+  claim steps.vouches_for_all(self, result.messages)
 
   // Rule 10: a cancel ends the round that it names, if that's still open, and no other.
   claim if message is :cancel(number) {
@@ -182,7 +215,7 @@ pub fn Checkpoints.handle(
 
   var out = Output {}
   match message {
-    :request(round, received) => return @answer(from, round, received, is_outdated, live, has_space)
+    :request(_, _) => panic("a request goes to `answer`")
     :offer(number, offer) => if @is_polling(number) {
       @record_offer(from, offer, edit out)
     } else if @has_decided(number) {
@@ -270,43 +303,6 @@ pub fn Checkpoints.crash(edit self) -> List<Event> {
   @poll = Poll()
   @tentative = none
   [:ended(Round { leader: @id, number: @last_led() }, :leader_crashed)]
-}
-
-// Answers a member that has received this many of this node's messages.
-fn Checkpoints.answer(
-  edit self,
-  asker: NodeId,
-  round: Round,
-  received: Size,
-  is_outdated: Bool,
-  live: State,
-  has_space: Bool,
-) -> Output {
-  var out = Output {}
-
-  // A member's offer answers everyone who asks it, and it repeats that by itself.
-  if round.leader == @id or @is_in(round) { return out }
-  sent = @committed.sent.of(asker)
-  if received <= sent {
-    out.messages.push((round.leader, :already_saved(round.number, asker, sent)))
-  } else if round.number <= @joined.of(round.leader) {
-    // That round is over. If a late request could draw a node in again, it might never die out.
-  } else if @tentative is some(held) {
-    // Of two rounds that meet, the one with the lower leader waits, and its asker will ask again.
-    // The other fails, so that they can't wait for each other.
-    if held.round.leader < round.leader { refuse(round, :busy(held.round), edit out) }
-  } else if is_outdated or received > live.sent.of(asker) {
-    refuse(round, :undone, edit out)
-  } else if not has_space {
-    refuse(round, :no_space, edit out)
-  } else {
-    held = @save(round, live)
-    out.events.push(:saved(round))
-    out.messages.push(@offer_to_leader(held))
-    @ask_dependencies(held, edit out)
-  }
-
-  out
 }
 
 // The member gets its verdict at once, even if its offer hasn't come or the round is over.

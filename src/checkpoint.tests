@@ -38,7 +38,12 @@ fn Group.cancel(edit self, id: NodeId) { @post(id, @nodes[id].cancel()) }
 
 fn Group.deliver_one(edit self) {
   (from, to, message) = @queue.pop_front() else panic("a message is waiting")
-  @post(to, @nodes[to].handle(from, message, false, @states[to], @full != to))
+  if message is :request(round, received) {
+    request = Request { asker: from, round, received, is_outdated: false }
+    @post(to, @nodes[to].answer(request, @states[to], @full != to))
+  } else {
+    @post(to, @nodes[to].handle(from, message))
+  }
 }
 
 fn Group.deliver_all(edit self) {
@@ -69,6 +74,20 @@ test "a sender whose checkpoint has the message stays out" {
   group.deliver_all()
   expect group.outcomes == [:committed, :committed] and group.saved() == [0, 1]
   expect group.nodes[1].committed == earlier
+}
+
+test "an outdated request is refused, though the node has sent as many messages again" {
+  var group = group_after([(1, 0)])
+  request = Request {
+    asker: 0,
+    round: Round { leader: 0, number: 1 },
+    received: 1,
+    is_outdated: true,
+  }
+
+  expect not group.nodes[1].would_join(request, group.states[1], true)
+  expect group.nodes[1].answer(request, group.states[1], true).messages
+    == [(0, :refusal(1, :undone))]
 }
 
 test "one refusal makes every member discard" {

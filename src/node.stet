@@ -1,6 +1,6 @@
 // The rules that each node follows. A node sees only its own state and the inputs that it's given,
 // and answers with packets to send. It has no clock, and no view of the others.
-import ./checkpoint { Checkpoints }
+import ./checkpoint { Checkpoints, Request, Round }
 import ./ends { End }
 import ./link { Link, Payload }
 import ./rollback { Crash, Notice, Parent, Recovery }
@@ -146,9 +146,16 @@ spec fn Node.is_concerned_by(self, from: NodeId, body: Body) -> Bool {
   }
 }
 
-// Whether it has rolled back since that generation, and so undone all that it hadn't saved by then.
-fn Node.is_outdated(self, peer: NodeId, generation: Size) -> Bool {
-  @links.get(peer) is some(link) and generation < link.generation
+// A request is outdated if this node has rolled back since the generation that it counts in.
+fn Node.read_request(
+  self,
+  asker: NodeId,
+  round: Round,
+  received: Size,
+  generation: Size,
+) -> Request {
+  is_outdated = @links.get(asker) is some(link) and generation < link.generation
+  Request { asker, round, received, is_outdated }
 }
 
 // Until it knows which checkpoint to restore, a node uses its links only to send what they hold.
@@ -164,8 +171,10 @@ pub fn Node.is_unmoved_by(self, from: NodeId, body: Body) -> Bool {
     :link(message) if @ignores(from, message) => true
     :link(message) =>
       @links.get(from) is some(link) and link.is_unmoved_by(message, @live.received.of(from))
-    :checkpoint(:request(round, received), generation) => @is_outdated(from, generation)
-      or not @checkpoints.would_join(from, round, received, @live, @has_space)
+    :checkpoint(:request(round, received), generation) => {
+      request = @read_request(from, round, received, generation)
+      not @checkpoints.would_join(request, @live, @has_space)
+    }
     :checkpoint(:already_saved(number, _, _) | :refusal(number, _), _) =>
       @checkpoints.has_decided(number)
     :rollback(:notice(notice)) => @held_notices.get(from) == notice
@@ -202,10 +211,11 @@ pub fn Node.handle(edit self, from: NodeId, body: Body) -> Output {
   was_running = @is_running()
   match body {
     :link(message) => if not @ignores(from, message) { @handle_link(from, message, edit out) }
-    :checkpoint(message, generation) => {
-      is_outdated = @is_outdated(from, generation)
-      @post_checkpoint(@checkpoints.handle(from, message, is_outdated, @live, @has_space), edit out)
+    :checkpoint(:request(round, received), generation) => {
+      request = @read_request(from, round, received, generation)
+      @post_checkpoint(@checkpoints.answer(request, @live, @has_space), edit out)
     }
+    :checkpoint(message, _) => @post_checkpoint(@checkpoints.handle(from, message), edit out)
     :rollback(:notice(notice)) => @handle_notice(from, notice, edit out)
     :rollback(:reply(generation, is_paused)) => @handle_reply(from, generation, is_paused, edit out)
     :rollback(:resume(generation)) => if edit @mode is :recovering(recovery) {
