@@ -2,17 +2,22 @@
 // clock, so the simulation keeps this for it, and tells it what the node does.
 import ./checkpoint { Round }
 
+// What a node's discarded autosaves have led to. It begins at the first discard, and lasts until a
+// commit includes the node, so the next discard builds on it even after the wait is over.
+data HoldOff {
+  discards: Size,
+  refusers: Set<Round>,  // The other rounds that they were discarded for.
+  wait: Int,             // How long it holds off after the last one.
+  until: Int,
+}
+
 pub type Autosave {
   first_wait: Int,  // How long it holds off after one discard.
   last_tick: Int,   // The latest tick of any line.
   age: u32? = none,
   oldest_unsaved: Int? = none,
-  under_way: u32? = none,  // The age that its open autosave began with, if it has one.
-  // These are about its autosaves since the last commit that included the node.
-  discards: Size = 0,
-  refusers: Set<Round> = Set(),  // The other rounds that they were discarded for.
-  last_wait: Int? = none,
-  held_until: Int? = none,
+  age_when_opened: u32? = none,  // The setting that its open autosave began with, if it has one.
+  hold_off: HoldOff? = none,
   // For proofs only: the ticks at which the unsaved steps were taken.
   unsaved: ProofOnly<List<Int>> = proof_only([]),
 }
@@ -26,7 +31,7 @@ pub type Autosave {
 spec fn Autosave.is_called_for(self, tick: Int) -> Bool {
   @age is some(age)
     and (any taken in @unsaved { tick - taken >= age })
-    and (@held_until is not some(end) or tick >= end)
+    and (@hold_off is not some(held) or tick >= held.until)
     and tick <= @last_tick
 }
 
@@ -44,7 +49,7 @@ pub fn Autosave.next_from(self, now: Int) -> Int? {
 
   age = try @age
   due = max(now, (try @oldest_unsaved) + age)
-  tick = max(due, @held_until else due)
+  tick = max(due, @hold_off?.until else due)
   if tick <= @last_tick { tick } else { none }
 }
 
@@ -59,12 +64,12 @@ pub fn Autosave.set(edit self, age: u32?) {
 pub fn Autosave.begin(edit self) -> Int {
   require @age is not none
 
-  @under_way = @age
-  @discards + 1
+  @age_when_opened = @age
+  (@hold_off?.discards else 0) + 1
 }
 
 // From when an autosave begins until its round is committed or discarded.
-pub fn Autosave.is_open(self) -> Bool { @under_way is not none }
+pub fn Autosave.is_open(self) -> Bool { @age_when_opened is not none }
 
 pub fn Autosave.note_step(edit self, tick: Int) {
   @oldest_unsaved = min(@oldest_unsaved else tick, tick)
@@ -74,8 +79,7 @@ pub fn Autosave.note_step(edit self, tick: Int) {
 // A rollback undoes every unsaved step.
 pub fn Autosave.note_rollback(edit self) {
   claim @unsaved.is_empty() and @age == old @age
-  claim @discards == old @discards and @held_until == old @held_until
-  claim @last_wait == old @last_wait and identical(@refusers, old @refusers)
+  claim identical(@hold_off, old @hold_off)
 
   @oldest_unsaved = none
   @unsaved = proof_only([])
@@ -87,21 +91,28 @@ pub fn Autosave.note_commit(edit self) {
 }
 
 // A round that the node led has been discarded, because of `refuser` if a node was in that other
-// round. It counts only if it was an autosave. The wait can't overflow, since it doubles only if
-// the one before it was over by the last tick.
+// round. It counts only if it was an autosave.
 pub fn Autosave.note_discard(edit self, tick: Int, refuser: Round? = none) {
-  age = @under_way.take() else return
+  age = @age_when_opened.take() else return
+  if edit @hold_off is some(held) {
+    held.extend(tick, age, refuser)
+  } else {
+    @hold_off = HoldOff(tick, @first_wait, refuser)
+  }
+}
 
+fn HoldOff.new(tick: Int, wait: Int, refuser: Round?) -> HoldOff {
+  refusers = if refuser is some(round) { Set.of([round]) } else { Set<Round>() }
+  HoldOff { discards: 1, refusers, wait, until: tick + wait }
+}
+
+// Counts the discard of an autosave that began with this age. The wait can't overflow, since it
+// doubles only if the one before it was over by the last tick.
+fn HoldOff.extend(edit self, tick: Int, age: u32, refuser: Round?) {
   // To meet a round once is bad luck. To meet it again means that it's stuck behind a fault.
   is_bad_luck = refuser is some(round) and not @refusers.has(round)
-  wait = match @last_wait {
-    none => @first_wait
-    some(last) if is_bad_luck and last >= age => last
-    some(last) => 2 * last
-  }
-
+  if not is_bad_luck or @wait < age { @wait *= 2 }
   if refuser is some(round) { @refusers.add(round) }
-  @last_wait = wait
-  @held_until = tick + wait
+  @until = tick + @wait
   @discards += 1
 }
