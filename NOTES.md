@@ -16,10 +16,11 @@ Comments in src/ cite these by number.
    through.
 7. A node's name prints just as the script wrote it, and each list of nodes in the report can be read
    in only one way.
-8. However long a wait was, the nodes pick up on time when it ends, and skipping retries changes no
-   report on a network with nothing left to chance.
+8. However long a wait was, the nodes pick up on time when it ends, and naps, which skip retries
+   that are in vain, change no report on a network with nothing left to chance.
 9. A node begins an autosave just when README.md and the rules below say: never with nothing old enough
-   to save, and never a tick late. A fault of billions of ticks costs few autosaves.
+   to save, and never a tick late. Its round keeps every rule here, and a fault of billions of ticks
+   costs few autosaves.
 10. A cancel calls off only the round that its node was in at that tick, and never a later one. By
     itself it costs no node a step or a message. From its cancel on, a member asks no node to save for
     that round, unless a crash makes it forget.
@@ -45,11 +46,10 @@ Comments in src/ cite these by number.
   retry, and nor does a `cancel` line that does nothing.
 - Nodes retry every 2 × `--max-delay` + 1 ticks. A node's first retry of a packet may come less than a
   period after it begins to wait.
-- When a node's crashes overlap, it stays down until the last of them ends, and they count as one. In
-  the same way, a disk stays full until the last of its overlapping `disk-full` lines ends.
+- A crash of a node that's already down only keeps it down until the later of the two ends. In the same
+  way, a disk stays full until the last of its overlapping `disk-full` lines ends.
 
 ### Checkpoint rounds
-- Every node starts with an empty committed checkpoint.
 - A `checkpoint` line makes one attempt, even while its node holds off from autosaving.
 - A node is in a round from when it saves for it until it knows the verdict, even if it has crashed and
   restarted in between. Until then it stays paused and restores nothing, even while its leader is down.
@@ -66,8 +66,7 @@ Comments in src/ cite these by number.
 ### Rollbacks and replays
 - A rollback waits for the nodes that its members have talked to since their checkpoints, even while
   those are down, and for no others. Talk that an earlier rollback has finished undoing doesn't count.
-- After a rollback, a node does its lost work and sends again, and those sends are new messages. It
-  doesn't repeat a `checkpoint` line.
+- A send that's done again after a rollback is a new message. A `checkpoint` line isn't done again.
 - When crashes overlap, a node may roll back more than once. Each rollback is listed under the crash
   that reached it.
 - A message is listed as replayed only if a rollback undid its receipt and it was received again. One

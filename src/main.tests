@@ -3,6 +3,8 @@ import server/scenarios { CommandResult, run_command, start_command, write_file 
 
 const bank: [u8] = embed "../examples/bank.txt"
 const bank_report: [u8] = embed "../examples/bank.out"
+const payment: [u8] = embed "../examples/payment.txt"
+const readme: [u8] = embed "../README.md"
 const cases = embed "cases/"
 
 fn with_tool(scene: fn()) {
@@ -180,6 +182,13 @@ test "a carriage return can come before a line feed, or last" with scenarios {
 test "the example prints its participants, replayed messages and lost steps" with scenarios {
   with_tool(() => {
     expect run_command("bank.txt") == CommandResult { stdout: bank_report.utf8_lossy() }
+  })
+}
+
+test "README.md shows the first example in full, and its whole report" with scenarios {
+  with_tool(() => {
+    input = payment.utf8_lossy()
+    for shown in [input, report_of([input], "")] { expect readme.contains("```\n{shown}```") }
   })
 }
 
